@@ -1,0 +1,12 @@
+// Directions in the sky, and the cones that the camera has to stay out of. Angles are in degrees.
+
+pub type RightAscension = F64 where 0.0 <= it <= 360.0, "must be from 0 to 360"
+pub type Declination = F64 where -90.0 <= it <= 90.0, "must be from -90 to 90"
+pub type HalfAngle = F64 where 0.0 < it < 180.0, "must be above 0 and below 180"
+
+pub data Direction { ra: RightAscension, dec: Declination }
+
+// The shorter way along the great circle through two directions.
+pub data Arc { from: Direction, to: Direction }
+
+pub data Cone { name: Text, axis: Direction, half_angle: HalfAngle }
