@@ -1,4 +1,5 @@
-// Short ways for tests to write directions and cones.
+// Directions and cones for tests, and a plain way to measure clearance.
+import random
 import ./sky { Arc, Cone, Direction }
 
 pub fn at(ra: F64, dec: F64) -> Direction { Direction { ra, dec } }
@@ -7,4 +8,49 @@ pub fn arc(from: Direction, to: Direction) -> Arc { Arc { from, to } }
 
 pub fn cone(ra: F64, dec: F64, half_angle: F64) -> Cone {
   Cone { name: "Sun", axis: at(ra, dec), half_angle }
+}
+
+// Returns a direction that's evenly spread over the sky.
+pub fn random_direction(edit rng: random.Rng) -> Direction {
+  at(360.0 * rng.float(), (2.0 * rng.float() - 1.0).asin().to_degrees())
+}
+
+pub fn random_cone(edit rng: random.Rng, widest: F64) -> Cone {
+  Cone { name: "Sun", axis: random_direction(edit rng), half_angle: widest * (1.0 - rng.float()) }
+}
+
+// Returns the least clearance at points along the arc that are at most half a degree apart. It
+// uses the navigator's formulas, and none of the program's geometry.
+pub fn sampled_clearance(arc: Arc, cone: Cone) -> F64 {
+  sampled_distance(radians(arc.from), radians(arc.to), radians(cone.axis)) - cone.half_angle
+}
+
+data Place { longitude: F64, latitude: F64 }
+
+fn radians(direction: Direction) -> Place {
+  Place { longitude: direction.ra.to_radians(), latitude: direction.dec.to_radians() }
+}
+
+fn sampled_distance(a: Place, b: Place, axis: Place) -> F64 {
+  if distance(a, b) <= 0.5 { return min(distance(a, axis), distance(b, axis)) }
+  middle = midpoint(a, b)
+  min(sampled_distance(a, middle, axis), sampled_distance(middle, b, axis))
+}
+
+// Vincenty's formula, in degrees.
+fn distance(a: Place, b: Place) -> F64 {
+  apart = b.longitude - a.longitude
+  (sin_a, cos_a) = (a.latitude.sin(), a.latitude.cos())
+  (sin_b, cos_b) = (b.latitude.sin(), b.latitude.cos())
+  sine = (cos_b * apart.sin()).hypot(cos_a * sin_b - sin_a * cos_b * apart.cos())
+  sine.atan2(sin_a * sin_b + cos_a * cos_b * apart.cos()).to_degrees()
+}
+
+fn midpoint(a: Place, b: Place) -> Place {
+  apart = b.longitude - a.longitude
+  (x, y) = (a.latitude.cos() + b.latitude.cos() * apart.cos(), b.latitude.cos() * apart.sin())
+  Place {
+    longitude: a.longitude + y.atan2(x),
+    latitude: (a.latitude.sin() + b.latitude.sin()).atan2(x.hypot(y)),
+  }
 }

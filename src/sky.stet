@@ -1,4 +1,5 @@
 // Directions in the sky, and the cones that the camera has to stay out of. Angles are in degrees.
+import vectors
 
 pub type RightAscension = F64 where 0.0 <= it <= 360.0, "must be from 0 to 360"
 pub type Declination = F64 where -90.0 <= it <= 90.0, "must be from -90 to 90"
@@ -10,3 +11,19 @@ pub data Direction { ra: RightAscension, dec: Declination }
 pub data Arc { from: Direction, to: Direction }
 
 pub data Cone { name: Text, axis: Direction, half_angle: HalfAngle }
+
+pub type Vector = vectors.Vec3<F64>
+
+pub fn Direction.vector(self) -> Vector {
+  (ra, dec) = (@ra.to_radians(), @dec.to_radians())
+  vectors.vec3(dec.cos() * ra.cos(), dec.cos() * ra.sin(), dec.sin())
+}
+
+// Unlike the arccosine of a dot product, this stays accurate near 0 and 180 degrees.
+pub fn angle_between(a: Vector, b: Vector) -> F64 {
+  a.cross(b).length().atan2(a.dot(b)).to_degrees()
+}
+
+pub fn Direction.angle_to(self, other: Direction) -> F64 {
+  angle_between(@vector(), other.vector())
+}
