@@ -1,16 +1,25 @@
 // Directions in the sky, and the cones that the camera has to stay out of. Angles are in degrees.
+import json { Json }
 import vectors
 
 pub type RightAscension = F64 where 0.0 <= it <= 360.0, "must be from 0 to 360"
 pub type Declination = F64 where -90.0 <= it <= 90.0, "must be from -90 to 90"
 pub type HalfAngle = F64 where 0.0 < it < 180.0, "must be above 0 and below 180"
 
+pub type Name = Text
+  where not it.is_blank() and not it.chars.any(char => char.is_unsafe_to_print()),
+    "must be printable and not blank"
+
 pub data Direction { ra: RightAscension, dec: Declination }
+
+pub Direction is Json
 
 // The shorter way along the great circle through two directions.
 pub data Arc { from: Direction, to: Direction }
 
-pub data Cone { name: Text, axis: Direction, half_angle: HalfAngle }
+pub data Cone { name: Name, axis: Direction, half_angle: HalfAngle }
+
+pub Cone is Json
 
 pub type Vector = vectors.Vec3<F64>
 

@@ -1,0 +1,31 @@
+// What the team asks for, as it's read from a JSON file.
+import json { Json }
+import ./sky { Cone, Direction, Name }
+
+// Degrees per second. The lower limit keeps every time finite.
+pub type Rate = F64 where it >= 1e-6 and it.is_finite(), "must be finite and at least 0.000001"
+
+pub data Target { name: Name, direction: Direction }
+
+// `cones` has no default, so that leaving it out can't make the Sun safe to look at.
+pub data Mission {
+  degrees_per_second: Rate,
+  cones: List<Cone>,
+  safe: Direction,
+  start: Direction,
+  targets: List<Target>,
+}
+
+pub Mission is Json
+
+pub fn Mission.parse(text: [u8]) -> Mission { json.decode_strict<Mission>(text) }
+
+// Returns everywhere that the camera has to point, in order, beginning with where it is now.
+pub fn Mission.stops(self) -> List<Target> {
+  claim result.size == @targets.size + 1
+  claim identical(result[0].direction, @start) and identical(result[1..], @targets[..])
+
+  var stops: List<Target> = [Target { name: "start", direction: @start }]
+  stops.extend(@targets)
+  stops
+}

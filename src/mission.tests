@@ -1,0 +1,48 @@
+import ./samples { at, cone }
+
+const sample = """
+  \{
+    "degrees_per_second": 0.5,
+    "cones": [\{"name": "Sun", "axis": \{"ra": 90, "dec": 0}, "half_angle": 30}],
+    "safe": \{"ra": 0, "dec": 90},
+    "start": \{"ra": 40, "dec": 0},
+    "targets": [\{"name": "Vega", "direction": \{"ra": 279.2347, "dec": 38.7837}}]
+  }
+  """
+
+test "a mission is read" {
+  mission = Mission.parse(sample)
+  expect mission == Mission {
+    degrees_per_second: 0.5,
+    cones: [cone(90.0, 0.0, 30.0)],
+    safe: at(0.0, 90.0),
+    start: at(40.0, 0.0),
+    targets: [Target { name: "Vega", direction: at(279.2347, 38.7837) }],
+  }
+
+  expect mission.stops().map(stop => stop.name).join(", ") == "start, Vega"
+}
+
+// Changes part of the sample, and returns what's then wrong with it.
+fn complaint(part: Str, replacement: Str) -> Text {
+  _ = Mission.parse(sample.replace(part, replacement)) catch e { return "{e}" }
+  "nothing"
+}
+
+test complaint {
+  "279.2347", "360.1" => `"targets[0].direction.ra": must be from 0 to 360`
+  "279.2347", `"NaN"` => `"targets[0].direction.ra": must be from 0 to 360`
+  "38.7837", "-91"    => `"targets[0].direction.dec": must be from -90 to 90`
+  "30", "0"           => `"cones[0].half_angle": must be above 0 and below 180`
+  "30", "180"         => `"cones[0].half_angle": must be above 0 and below 180`
+  "0.5", "0"          => `"degrees_per_second": must be finite and at least 0.000001`
+  "0.5", `"Infinity"` => `"degrees_per_second": must be finite and at least 0.000001`
+  "Vega", " "         => `"targets[0].name": must be printable and not blank`
+  "Vega", `Ve\nga`    => `"targets[0].name": must be printable and not blank`
+}
+
+test "cones can't be lost to a misspelling, a null or a second list" {
+  cones = `"cones": [{"name": "Sun", "axis": {"ra": 90, "dec": 0}, "half_angle": 30}],`
+  replacement = each("", `"cone": [],`, `"cones": null,`, cones + `"cones": [],`)
+  expect Mission.parse(sample.replace(cones, replacement)) fails json.Error { .. }
+}
