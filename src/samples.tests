@@ -1,5 +1,6 @@
-// Directions and cones for tests, and a plain way to measure clearance.
+// Directions, cones and missions for tests, and a plain way to measure clearance.
 import random
+import ./mission { Mission, Target }
 import ./sky { Arc, Cone, Direction }
 
 pub fn at(ra: F64, dec: F64) -> Direction { Direction { ra, dec } }
@@ -8,6 +9,17 @@ pub fn arc(from: Direction, to: Direction) -> Arc { Arc { from, to } }
 
 pub fn cone(ra: F64, dec: F64, half_angle: F64) -> Cone {
   Cone { name: "Sun", axis: at(ra, dec), half_angle }
+}
+
+// The targets are named T1, T2 and so on, and the safe direction is the north pole.
+pub fn mission_of(cones: [Cone], start: Direction, targets: [Direction]) -> Mission {
+  Mission {
+    degrees_per_second: 2.0,
+    cones: copy cones,
+    safe: at(0.0, 90.0),
+    start,
+    targets: List.filled_by(targets.size, i => Target { name: "T{i + 1}", direction: targets[i] }),
+  }
 }
 
 // Returns a direction that's evenly spread over the sky.
