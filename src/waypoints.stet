@@ -1,0 +1,108 @@
+// Places waypoints around the cones' edges.
+//
+// Each cone gets a polygon whose sides just miss it, and the corners are the waypoints. A corner
+// juts out from the cone, so where something else is close, it's replaced by two smaller ones.
+// That keeps narrow gaps open, and lets a turn between nearby stops hug the edge.
+import ./clearance
+import ./old_module { OldModule }
+import ./sky { Arc, Cone, Direction, Vector, angle_between }
+
+// Waypoints are rounded to the places that are printed, so the polygons stand well clear of that.
+const places = 4
+const standoff = 0.001
+
+const coarse_corners = 36
+const most_splits = 4  // After this many, a corner juts out by less than the standoff.
+
+// These give a turn between opposite directions a way round, even if there's no cone.
+const compass_points = [
+  Direction { ra: 0.0, dec: 0.0 },
+  Direction { ra: 90.0, dec: 0.0 },
+  Direction { ra: 0.0, dec: 90.0 },
+]
+
+// Returns waypoints that are outside all the cones.
+pub fn around(cones: [Cone], stops: [Direction]) -> List<Direction> {
+  var points: List<Direction> = copy compass_points[..]
+  stop_vectors = stops.map(stop => stop.vector())
+  for cone in cones {
+    points.append(polygon(Circle.around(cone), cones, stop_vectors))
+  }
+
+  points.retain(point => not cones.any(cone => clearance.is_inside(point, cone)))
+  points
+}
+
+fn polygon(circle: Circle, cones: [Cone], stops: [Vector]) -> List<Direction> {
+  var points = List<Direction>(), span = 360.0 / F64(coarse_corners)
+  var bearings = List.filled_by(coarse_corners, i => span * F64(i))
+  for splits in 0..=most_splits {
+    corners = bearings.map(bearing => circle.corner(bearing, span))
+    is_in_clear = OldModule.check_arcs(cones, corners.map(corner => corner.way_in()))
+    is_out_clear = OldModule.check_arcs(cones, corners.map(corner => corner.way_out()))
+
+    var finer = List<F64>()
+    for i, corner in corners {
+      has_room =
+        is_in_clear[i] and is_out_clear[i] and not stops.any(stop => corner.overhangs(stop, circle))
+      if has_room or splits == most_splits {
+        points.push(rounded(corner.tip))
+      } else {
+        finer.extend([bearings[i] - span / 4.0, bearings[i] + span / 4.0])
+      }
+    }
+
+    bearings = finer
+    span /= 2.0
+  }
+
+  points
+}
+
+// A circle just outside a cone's edge. Bearings round it go from north to east.
+data Circle { center: Vector, north: Vector, east: Vector, radius: F64 }
+
+fn Circle.around(cone: Cone) -> Circle {
+  center = cone.axis.vector()
+  east = Direction { ra: (cone.axis.ra + 90.0).floor_mod(360.0), dec: 0.0 }.vector()
+  Circle { center, north: center.cross(east), east, radius: cone.half_angle + standoff }
+}
+
+fn Circle.point(self, bearing: F64, distance: F64) -> Vector {
+  outward = @north * bearing.to_radians().cos() + @east * bearing.to_radians().sin()
+  @center * distance.to_radians().cos() + outward * distance.to_radians().sin()
+}
+
+// Two sides of a polygon touch its circle at `before` and `after`, and meet at `tip`.
+data Corner { before: Vector, tip: Vector, after: Vector }
+
+fn Circle.corner(self, bearing: F64, span: F64) -> Corner {
+  (radius, half_span) = (@radius.to_radians(), (span / 2.0).to_radians())
+  meeting = radius.sin().atan2(radius.cos() * half_span.cos()).to_degrees()
+
+  // The edge of a cone that's wider than a hemisphere curves the other way, so its tangents meet
+  // inside it, and arcs between points on the circle itself are clear.
+  Corner {
+    before: @point(bearing - span / 2.0, @radius),
+    tip: @point(bearing, max(meeting, @radius)),
+    after: @point(bearing + span / 2.0, @radius),
+  }
+}
+
+fn Corner.way_in(self) -> Arc { Arc { from: rounded(@before), to: rounded(@tip) } }
+
+fn Corner.way_out(self) -> Arc { Arc { from: rounded(@tip), to: rounded(@after) } }
+
+// Whether a stop is beside this corner, and nearer to the cone than its tip is.
+fn Corner.overhangs(self, stop: Vector, circle: Circle) -> Bool {
+  stop.dot(circle.center) > @tip.dot(circle.center)
+    and angle_between(stop, @tip) <= angle_between(@before, @tip) + standoff
+}
+
+fn rounded(vector: Vector) -> Direction {
+  ra = vector.y.atan2(vector.x).to_degrees().floor_mod(360.0)
+  dec = vector.z.atan2(vector.x.hypot(vector.y)).to_degrees()
+
+  // The sum turns -0 into 0.
+  Direction { ra: ra.round_to(places), dec: dec.round_to(places) + 0.0 }
+}
