@@ -1,0 +1,72 @@
+// Finds the shortest way through a graph of waypoints. Two of them are joined if the old module's
+// check passes the arc between them, and an arc is only checked when it would shorten a route.
+import ./old_module { OldModule }
+import ./route { Route }
+import ./sky { Arc, Cone, Direction, Vector, angle_between }
+
+data Node {
+  direction: Direction,
+  vector: Vector,
+  to_goal: F64,                      // the angle to the goal, ignoring the cones
+  from_start: F64 = F64.infinity(),  // the angle of the best route here so far
+  previous: Size? = none,
+}
+
+fn Node.new(direction: Direction, goal: Vector) -> Node {
+  vector = direction.vector()
+  Node { direction, vector, to_goal: angle_between(vector, goal) }
+}
+
+pub fn shortest(cones: [Cone], waypoints: [Direction], from: Direction, to: Direction) -> Route? {
+  claim if result is some(route) { route.joins(from, to) }
+
+  if OldModule.check_arcs(cones, [Arc { from, to }])[0] { return Route(from, [], to) }
+
+  goal = to.vector()
+  var nodes: List<Node> = [Node { ..Node(from, goal), from_start: 0.0 }, Node(to, goal)]
+  for waypoint in waypoints { nodes.push(Node(waypoint, goal)) }
+  Route(from, try a_star(cones, nodes), to)
+}
+
+const start = 0
+const goal_index = 1
+
+// Returns the waypoints of the shortest route from the first node to the second.
+fn a_star(cones: [Cone], take nodes: List<Node>) -> List<Direction>? {
+  var open = List.filled_by(nodes.size, i => i)
+  loop {
+    nearest = try open.find_min_by(i => nodes[i].from_start + nodes[i].to_goal)
+    current = open.swap_remove(nearest)
+    if not nodes[current].from_start.is_finite() { return none }
+    if current == goal_index { return waypoints_before(goal_index, nodes) }
+    relax(cones, edit nodes, current, open)
+  }
+}
+
+// Reroutes through `current` each open node that's nearer that way.
+fn relax(cones: [Cone], edit nodes: [Node], current: Size, open: [Int]) {
+  here = nodes[current]
+  shortcuts = open.filter_map(i => {
+    angle = here.from_start + angle_between(here.vector, nodes[i].vector)
+    if angle < nodes[i].from_start { (i, angle) } else { none }
+  })
+
+  arcs = shortcuts.map(((i, _)) => Arc { from: here.direction, to: nodes[i].direction })
+  is_clear = OldModule.check_arcs(cones, arcs)
+  for position, (i, angle) in shortcuts {
+    if is_clear[position] {
+      nodes[i].from_start = angle
+      nodes[i].previous = current
+    }
+  }
+}
+
+fn waypoints_before(last: Size, nodes: [Node]) -> List<Direction> {
+  var points = List<Direction>(), current = last
+  while nodes[current].previous is some(previous) and previous != start {
+    points.push(nodes[previous].direction)
+    current = previous
+  }
+
+  points.reversed()
+}
