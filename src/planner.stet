@@ -4,7 +4,9 @@ import ./clearance
 import ./mission { Mission, Target }
 import ./old_module { OldModule, OldTurn }
 import ./route { Route }
+import ./search
 import ./sky { Cone, Direction, Name }
+import ./waypoints
 
 // `old_route` is none if the old module is blocked.
 pub data Turn { from: Name, to: Name, route: Route, old_route: Route? }
@@ -32,10 +34,18 @@ pub spec fn has_stop_in_cone(mission: Mission) -> Bool {
   }
 }
 
+pub spec fn Turn.is_no_longer_than_old(self) -> Bool {
+  if @old_route is some(old_route) { @route.angle() <= old_route.angle() }
+}
+
 pub fn plan(mission: Mission) -> List<Turn> {
   claim if succeeds { visits_in_order(result, mission) }
   claim if succeeds {
     every turn in result { turn.route.avoids(mission.cones) }
+  }
+
+  claim if succeeds {
+    every turn in result { turn.is_no_longer_than_old() }
   }
 
   claim (fails Refusal.inside_cones(_)) == has_stop_in_cone(mission)
@@ -44,8 +54,12 @@ pub fn plan(mission: Mission) -> List<Turn> {
   intrusions = find_intrusions(stops, mission.cones)
   if not intrusions.is_empty() { fail Refusal.inside_cones(intrusions) }
 
+  points = waypoints.around(mission.cones, stops.map(stop => stop.direction))
   var turns = List<Turn>()
-  for i in 1..stops.size { turns.push(plan_turn(mission, stops[i - 1], stops[i])) }
+  for i in 1..stops.size {
+    turns.push(plan_turn(mission, points, stops[i - 1], stops[i]))
+  }
+
   turns
 }
 
@@ -66,20 +80,59 @@ fn find_intrusions(stops: [Target], cones: [Cone]) -> List<Intrusion> {
   intrusions
 }
 
-fn plan_turn(mission: Mission, from: Target, to: Target) -> Turn {
+fn plan_turn(mission: Mission, points: [Direction], from: Target, to: Target) -> Turn {
   claim if succeeds {
     result.to == to.name and result.route.joins(from.direction, to.direction)
   }
 
-  claim if succeeds { result.route.avoids(mission.cones) }
+  claim if succeeds {
+    result.route.avoids(mission.cones) and result.is_no_longer_than_old()
+  }
+
   claim never fails Refusal.inside_cones(_)
+
+  // The old module is asked about this very turn, and its answer is the one that's compared.
+  claim any OldModule.turn(cones, safe, start, end) returned answer {
+    identical(cones, mission.cones[..])
+      and identical(safe, mission.safe)
+      and identical(start, from.direction)
+      and identical(end, to.direction)
+      and (if succeeds { is_route_of(result.old_route, answer, start, safe, end) })
+      and (if fails Refusal.no_route(_, _) { answer is :blocked })
+  }
 
   old_turn = OldModule.turn(mission.cones, mission.safe, from.direction, to.direction)
   old_route = route_of(old_turn, from.direction, mission.safe, to.direction)
-  route = old_route else fail Refusal.no_route(from.name, to.name)
-  if not route.is_clear(mission.cones) { fail Refusal.checks_disagree(from.name, to.name) }
+  found = search.shortest(mission.cones, points, from.direction, to.direction)
+  route = shorter(found, old_route) else fail Refusal.no_route(from.name, to.name)
+
+  is_old_faulty = old_route is some(proposed) and not proposed.is_clear(mission.cones)
+  if is_old_faulty or not route.is_clear(mission.cones) {
+    fail Refusal.checks_disagree(from.name, to.name)
+  }
 
   Turn { from: from.name, to: to.name, route, old_route }
+}
+
+// The old turn can win, if the safe direction is nearer to a cone's edge than the waypoints are.
+fn shorter(found: Route?, old_route: Route?) -> Route? {
+  new = found else return old_route
+  rival = old_route else return new
+  if new.angle() < rival.angle() { new } else { rival }
+}
+
+spec fn is_route_of(
+  route: Route?,
+  answer: OldTurn,
+  from: Direction,
+  safe: Direction,
+  to: Direction,
+) -> Bool {
+  match answer {
+    :direct => route is some(taken) and identical(taken.points[..], [from, to][..])
+    :detour => route is some(taken) and identical(taken.points[..], [from, safe, to][..])
+    :blocked => route is none
+  }
 }
 
 fn route_of(old_turn: OldTurn, from: Direction, safe: Direction, to: Direction) -> Route? {

@@ -1,4 +1,5 @@
-import ./samples { at, cone, mission_of }
+import random
+import ./samples { arc, at, cone, mission_of, random_cone, random_direction, sampled_clearance }
 
 const sun = cone(90.0, 0.0, 30.0)
 const west = at(40.0, 0.0)
@@ -39,4 +40,132 @@ test "a turn that the C module wrongly passes is refused" {
     "start",
     "T1",
   )
+}
+
+test "a searched route that the C module wrongly passes is refused" {
+  // The planner's first check of arcs is for waypoints, so this asks for a single turn.
+  OldModule.check_arcs.answer_next([true])
+  mission = mission_of([sun], west, [east])
+  expect plan_turn(mission, [], mission.stops()[0], mission.targets[0]) fails :checks_disagree(
+    "start",
+    "T1",
+  )
+}
+
+fn only_turn(cones: [Cone], from: Direction, to: Direction) -> Turn {
+  plan(mission_of(cones, from, [to]))[0]
+}
+
+test "the old detour is kept if the waypoints do no better" {
+  (from, safe, to) = (at(0.0, 0.0), at(60.0, 0.00051), at(120.0, 0.0))
+  turn = plan(Mission { ..mission_of([cone(60.0, 0.0, 0.0005)], from, [to]), safe })[0]
+  expect turn.route == Route(from, [safe], to)
+}
+
+test "the old detour is kept if the search finds nothing" {
+  mission = mission_of([sun], west, [east])
+  turn = plan_turn(mission, [], mission.stops()[0], mission.targets[0])
+  expect turn.route == Route(west, [mission.safe], east)
+}
+
+test "a turn is found when the safe direction is forbidden" {
+  turn = only_turn([sun, cone(0.0, 90.0, 70.0)], west, east)
+  expect turn.old_route is none and turn.route.points.all(point => point.dec <= 0.0)
+}
+
+test "opposite directions are joined through a waypoint" {
+  from = at(each(0.0, 90.0, 33.0), each(0.0, 90.0, 20.0))
+  route = only_turn([], from, at(from.ra + 180.0, -from.dec)).route
+  expect route.points.size > 2 and route.angle().is_near(180.0, 1e-9)
+}
+
+test "a gap of a hundredth of a degree is found" {
+  offset = each(0.0, 1.0, 2.5, 17.3)
+  belt = [
+    cone(offset, 0.0, 44.99),
+    cone(offset + 90.0, 0.0, 45.0),
+    cone(offset + 225.0, 0.0, 100.0),
+  ]
+  expect only_turn(belt, at(offset + 20.0, 50.0), at(offset + 75.0, -50.0)).route.angle() < 120.0
+}
+
+test "a thin ring between a cone and a very wide one is followed" {
+  walls = [cone(0.0, 90.0, 45.0), cone(0.0, -90.0, 134.99)]
+  route = only_turn(walls, at(0.0, 44.995), at(90.0, 44.995)).route
+  expect route.angle().is_near(90.0 * 45.0.to_radians().sin(), 0.01)
+}
+
+// Returns the true least angle round a cone at the north pole, between two stops that are `apart`
+// in right ascension. It runs along a tangent, the cone's edge and another tangent.
+fn taut_string(half_angle: F64, from: Direction, to: Direction, apart: F64) -> F64 {
+  radius = half_angle.to_radians()
+  var tangents = 0.0, wrapped = apart.to_radians()
+  for stop in [from, to] {
+    distance = (90.0 - stop.dec).to_radians()
+    tangents += (distance.cos() / radius.cos()).clamp(-1.0, 1.0).acos()
+    wrapped -= (radius.tan() / distance.tan()).clamp(-1.0, 1.0).acos()
+  }
+
+  if wrapped <= 0.0 { from.angle_to(to) } else { (tangents + wrapped * radius.sin()).to_degrees() }
+}
+
+test "a turn round one cone is within half a percent of the shortest possible" (seed: u64) {
+  var rng = random.new(seed)
+  half_angle = 1.0 + 84.0 * rng.float()
+  (ra, apart) = (180.0 * rng.float(), 179.0 * rng.float())
+
+  // The cube puts many of the stops close to the edge.
+  from = at(ra, 89.99 - half_angle - 90.0 * rng.float().powi(3))
+  to = at(ra + apart, 89.99 - half_angle - 90.0 * rng.float().powi(3))
+  least = taut_string(half_angle, from, to, apart)
+  angle = only_turn([cone(0.0, 90.0, half_angle)], from, to).route.angle()
+  expect least - 1e-9 <= angle <= least * 1.005
+}
+
+// Returns a random route whose arcs all stay a hundredth of a degree from the cones.
+fn wander(cones: [Cone], edit rng: random.Rng) -> List<Direction> {
+  var points = List<Direction>()
+  for _ in 0..200 {
+    next = random_direction(edit rng)
+    step = arc(points.last() else next, next)
+    if step.from.angle_to(next) < 179.0
+        and cones.all(each_cone => clearance.between(step, each_cone) > 0.01) {
+      points.push(next)
+    }
+  }
+
+  points
+}
+
+test "in a crowded sky, targets that can be reached are, and no arc enters a cone" (seed: u64) {
+  var rng = random.new(seed)
+  cones = List.filled_by(8, _ => random_cone(edit rng, 60.0))
+  points = wander(cones, edit rng)
+  if points.is_empty() { return }
+
+  targets = List.filled_by(3, _ => points[rng.below(points.size)])
+  turns = plan(mission_of(cones, points[0], targets))
+  expect turns.map(turn => turn.route.points[turn.route.points.size - 1]) == targets
+  for turn in turns {
+    expect turn.route.angle() <= (turn.old_route?.angle() else F64.infinity())
+    for step in turn.route.arcs() {
+      expect cones.all(obstacle => sampled_clearance(step, obstacle) > 0.0)
+    }
+  }
+}
+
+test "an odd mission is planned or refused, and the two checks never disagree" (
+  cones: (Cone, Cone),
+  stops: (Direction, Direction),
+  safe: Direction,
+) {
+  mission = Mission { ..mission_of([cones.0, cones.1], stops.0, [stops.1]), safe }
+  turns = plan(mission) catch refusal {
+    expect refusal is not :checks_disagree(_, _)
+    return
+  }
+
+  for step in turns[0].route.arcs() {
+    expect mission.cones.all(obstacle => sampled_clearance(step, obstacle) > 0.0)
+  }
 }
