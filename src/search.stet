@@ -22,13 +22,24 @@ pub fn shortest(cones: [Cone], waypoints: [Direction], from: Direction, to: Dire
 
   if OldModule.check_arcs(cones, [Arc { from, to }])[0] { return Route(from, [], to) }
 
-  goal = to.vector()
-  var nodes: List<Node> = [Node { ..Node(from, goal), from_start: 0.0 }, Node(to, goal)]
-  for waypoint in waypoints { nodes.push(Node(waypoint, goal)) }
-  Route(from, try a_star(cones, nodes), to)
+  (origin, goal) = (from.vector(), to.vector())
+  ends: List<Node> = [Node { ..Node(from, goal), from_start: 0.0 }, Node(to, goal)]
+  nodes = waypoints.map(waypoint => Node(waypoint, goal))
+
+  // A route of at most `limit` can only use waypoints in an ellipse around the direct arc. Most
+  // routes stay close to that arc, so this begins with a thin ellipse and widens it.
+  var slack = 0.25
+  loop {
+    limit = angle_between(origin, goal) + slack
+    nearby = nodes.filter(node => angle_between(origin, node.vector) + node.to_goal <= limit)
+    is_whole_graph = nearby.size == nodes.size
+    found = a_star(cones, (copy ends) + nearby).map(via => Route(from, via, to))
+    if is_whole_graph or (found is some(route) and route.angle() <= limit) { return found }
+    slack *= 2.0
+  }
 }
 
-const start = 0
+const start_index = 0
 const goal_index = 1
 
 // Returns the waypoints of the shortest route from the first node to the second.
@@ -63,7 +74,7 @@ fn relax(cones: [Cone], edit nodes: [Node], current: Size, open: [Int]) {
 
 fn waypoints_before(last: Size, nodes: [Node]) -> List<Direction> {
   var points = List<Direction>(), current = last
-  while nodes[current].previous is some(previous) and previous != start {
+  while nodes[current].previous is some(previous) and previous != start_index {
     points.push(nodes[previous].direction)
     current = previous
   }
