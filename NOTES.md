@@ -20,3 +20,18 @@ SPEC.md is a short brief, so these were decided without the team.
 4. No turn is longer than a valid turn of the old module, and if the old module had a way, I'm never
    told that there's none.
 5. The directions that are printed are the very ones that were checked.
+
+## Other rules
+- A cone's half-angle is above 0 and below 180 degrees, and the rate is at least 0.000001 degrees a
+  second. Names are printable and not blank, and may repeat. An unknown or repeated field is an error.
+- A stop within 0.000000001 degrees of a cone's edge is inside it. The C module keeps 0.0000001
+  degrees away, so a stop between those two distances has no route.
+- Waypoints have four decimal places, and routes through them pass about 0.001 degrees from a cone's
+  edge. So a gap under 0.01 degrees may be missed, and the turn then goes round or is refused.
+- No arc is longer than 179.9 degrees, since no single arc joins opposite directions. A longer turn
+  has a waypoint.
+- The start, the targets and the safe direction are printed with all their digits, and never rounded.
+- A safe direction inside a cone isn't an error. It only blocks the old module's detours.
+- If the old turn is no longer than the searched one, the plan uses the old turn.
+- The old total and the saving leave out the turns that the old module can't make.
+- A mission with no targets has an empty plan, unless its start is inside a cone.
