@@ -29,7 +29,7 @@ SPEC.md is a short brief, so these were decided without the team.
 - Waypoints have four decimal places, and routes through them pass about 0.001 degrees from a cone's
   edge. So a gap under 0.01 degrees may be missed, and the turn then goes round or is refused.
 - No arc is longer than 179.9 degrees, since no single arc joins opposite directions. A longer turn
-  has a waypoint.
+  has a waypoint. Measuring an arc allows 0.000000001 degrees for rounding.
 - The start, the targets and the safe direction are printed with all their digits, and never rounded.
 - A safe direction inside a cone isn't an error. It only blocks the old module's detours.
 - If the old turn is no longer than the searched one, the plan uses the old turn.

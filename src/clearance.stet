@@ -5,7 +5,7 @@ import ./sky { Arc, Cone, Direction, angle_between }
 // Both limits are well beyond rounding error, and a little looser than the C module's. So if this
 // check refuses an arc that the C module passed, one of them has a real fault.
 const least_clearance = 1e-9
-const longest_arc = 179.99
+const longest_arc = 179.900_000_001
 
 // A direction on the cone's edge counts as inside it.
 pub fn is_inside(direction: Direction, cone: Cone) -> Bool {
@@ -36,6 +36,14 @@ pub fn is_clear(arc: Arc, cones: [Cone]) -> Bool {
     every cone in cones {
       between(arc, cone) > 0.0 and not is_inside(arc.from, cone) and not is_inside(arc.to, cone)
     }
+  }
+
+  // No arc is longer than 179.9 degrees, but for rounding.
+  claim if result { arc.from.angle_to(arc.to) <= 179.900_000_001 }
+
+  // An arc that keeps those rules by the C module's margin is never refused.
+  claim result or not (arc.from.angle_to(arc.to) <= 179.9) or any cone in cones {
+    not (between(arc, cone) >= 1e-7) or is_inside(arc.from, cone) or is_inside(arc.to, cone)
   }
 
   arc.from.angle_to(arc.to) <= longest_arc and cones.all(cone => {

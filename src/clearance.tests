@@ -1,6 +1,6 @@
 import random
 import ./old_module { OldModule }
-import ./samples { arc, at, cone, random_cone, random_direction, sampled_clearance }
+import ./samples { arc, at, cone, moved, random_cone, random_direction, sampled_clearance }
 
 test "clearance is measured at the arc's nearest point" {
   along_equator = arc(at(40.0, 0.0), at(140.0, 0.0))
@@ -21,6 +21,11 @@ test "an arc that enters or touches any one cone is refused" {
 
 test "an arc between opposite directions is refused" {
   expect not is_clear(arc(at(10.0, 20.0), at(190.0, -20.0)), [])
+}
+
+test "an arc may be 179.9 degrees long, and no longer" {
+  expect is_clear(arc(at(0.0, 0.0), at(179.9, 0.0)), [])
+  expect not is_clear(arc(at(0.0, 0.0), at(each(179.900_000_01, 179.95), 0.0)), [])
 }
 
 test "a cone's edge is inside it" {
@@ -69,5 +74,16 @@ test "the checks agree on random arcs, and on cones that just graze or miss them
     for half_angle in [touching - 1e-6, touching, touching + 1e-6] {
       expect_agreement(path, Cone { ..obstacle, half_angle })
     }
+  }
+}
+
+test "the checks agree on the longest arc, wherever it lies" (seed: u64) {
+  var rng = random.new(seed)
+  (from, bearing) = (random_direction(edit rng), 360.0 * rng.float())
+  for excess in [-1e-8, -1e-12, 0.0, 1e-12, 1e-11, 1e-8] {
+    path = arc(from, moved(from, bearing, 179.9 + excess))
+    (passes, passes_in_c) = (is_clear(path, []), OldModule.check_arcs([], [path])[0])
+    expect passes == (excess < 1e-9)
+    if excess.abs() > 1e-9 { expect passes_in_c == passes }
   }
 }

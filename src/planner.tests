@@ -42,6 +42,11 @@ test "a turn that the C module wrongly passes is refused" {
   )
 }
 
+test "an overlong arc that the C module wrongly passes is refused" {
+  OldModule.turn.answer_next(:direct)
+  expect plan(mission_of([], at(0.0, 0.0), [at(179.95, 0.0)])) fails :checks_disagree("start", "T1")
+}
+
 test "a searched route that the C module wrongly passes is refused" {
   // The planner's first check of arcs is for waypoints, so this asks for a single turn.
   OldModule.check_arcs.answer_next([true])

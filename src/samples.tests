@@ -1,7 +1,7 @@
 // Directions, cones and missions for tests, and a plain way to measure clearance.
 import random
 import ./mission { Mission, Target }
-import ./sky { Arc, Cone, Direction }
+import ./sky { Arc, Cone, Direction, Vector }
 
 pub fn at(ra: F64, dec: F64) -> Direction { Direction { ra, dec } }
 
@@ -20,6 +20,18 @@ pub fn mission_of(cones: [Cone], start: Direction, targets: [Direction]) -> Miss
     start,
     targets: List.filled_by(targets.size, i => Target { name: "T{i + 1}", direction: targets[i] }),
   }
+}
+
+pub fn direction_of(vector: Vector) -> Direction {
+  ra = vector.y.atan2(vector.x).to_degrees().floor_mod(360.0)
+  at(ra, vector.z.atan2(vector.x.hypot(vector.y)).to_degrees())
+}
+
+// Returns the direction that's `angle` away from another. Bearings go from north to east.
+pub fn moved(from: Direction, bearing: F64, angle: F64) -> Direction {
+  (start, east) = (from.vector(), at((from.ra + 90.0).floor_mod(360.0), 0.0).vector())
+  heading = start.cross(east) * bearing.to_radians().cos() + east * bearing.to_radians().sin()
+  direction_of(start * angle.to_radians().cos() + heading * angle.to_radians().sin())
 }
 
 // Returns a direction that's evenly spread over the sky.
