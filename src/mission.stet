@@ -20,9 +20,14 @@ pub Mission is Json
 
 pub fn Mission.parse(text: [u8]) -> Mission { json.decode_strict<Mission>(text) }
 
+// Returns where the camera is before it turns to a target.
+pub spec fn Mission.stop_before(self, index: Int) -> Target {
+  @targets.get(index - 1) else Target { name: "start", direction: @start }
+}
+
 // Returns everywhere that the camera has to point, in order, beginning with where it is now.
 pub fn Mission.stops(self) -> List<Target> {
-  claim result.size == @targets.size + 1
+  claim result.size == @targets.size + 1 and result[0].name == "start"
   claim identical(result[0].direction, @start) and identical(result[1..], @targets[..])
 
   var stops: List<Target> = [Target { name: "start", direction: @start }]

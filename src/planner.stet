@@ -19,12 +19,14 @@ pub type Refusal =
   | no_route(from: Name, to: Name)
   | checks_disagree(from: Name, to: Name)  // The C module passed an arc that isn't clear.
 
+pub spec fn Turn.joins(self, from: Target, to: Target) -> Bool {
+  @from == from.name and @to == to.name and @route.joins(from.direction, to.direction)
+}
+
 // There's one turn for each target, in order, and it leads there from the stop before.
 pub spec fn visits_in_order(turns: [Turn], mission: Mission) -> Bool {
-  turns.size == mission.targets.size and every i, target in mission.targets {
-    previous = if i == 0 { mission.start } else { mission.targets[i - 1].direction }
-    turns[i].to == target.name and turns[i].route.joins(previous, target.direction)
-  }
+  turns.size == mission.targets.size
+    and every i, target in mission.targets { turns[i].joins(mission.stop_before(i), target) }
 }
 
 pub spec fn has_stop_in_cone(mission: Mission) -> Bool {
@@ -34,8 +36,52 @@ pub spec fn has_stop_in_cone(mission: Mission) -> Bool {
   }
 }
 
+// Pairs each stop with each cone that it's inside, in the order that they were given.
+pub spec fn intrusions_of(stops: [Target], cones: [Cone]) -> [Intrusion] {
+  stops.flat_map(stop => intrusions_by(stop, cones))
+}
+
+spec fn intrusions_by(stop: Target, cones: [Cone]) -> [Intrusion] {
+  cones
+    .filter(cone => clearance.is_inside(stop.direction, cone))
+    .map(cone => Intrusion { stop: stop.name, cone: cone.name })
+}
+
 pub spec fn Turn.is_no_longer_than_old(self) -> Bool {
   if @old_route is some(old_route) { @route.angle() <= old_route.angle() }
+}
+
+// The old module was asked about this turn, with the mission's own cones and safe direction.
+spec fn asks_about(
+  call: CallOf<OldModule.turn>,
+  mission: Mission,
+  from: Target,
+  to: Target,
+) -> Bool {
+  identical(call.args.cones[..], mission.cones[..])
+    and identical(call.args.safe, mission.safe)
+    and identical(call.args.from, from.direction)
+    and identical(call.args.to, to.direction)
+}
+
+// The calls so far were about the mission's turns, in order.
+spec fn has_asked_in_order(mission: Mission) -> Bool {
+  every i, call in OldModule.turn.calls {
+    i < mission.targets.size
+      and asks_about(call, mission, mission.stop_before(i), mission.targets[i])
+  }
+}
+
+// A turn's old route is the one that the old module gave in this call.
+spec fn Turn.records(self, call: CallOf<OldModule.turn>) -> Bool {
+  call.result is some(answer)
+    and is_route_of(@old_route, answer, call.args.from, call.args.safe, call.args.to)
+}
+
+spec fn names_turn(from: Name, to: Name, mission: Mission, index: Int) -> Bool {
+  0 <= index < mission.targets.size
+    and from == mission.stop_before(index).name
+    and to == mission.targets[index].name
 }
 
 pub fn plan(mission: Mission) -> List<Turn> {
@@ -49,6 +95,26 @@ pub fn plan(mission: Mission) -> List<Turn> {
   }
 
   claim (fails Refusal.inside_cones(_)) == has_stop_in_cone(mission)
+  claim if fails Refusal.inside_cones(named) {
+    named == intrusions_of(mission.stops(), mission.cones)
+  }
+
+  // The old module is asked once about each turn, in order, and its answer is what's compared.
+  claim has_asked_in_order(mission)
+  claim if succeeds {
+    OldModule.turn.calls.size == result.size
+      and every i, turn in result { turn.records(OldModule.turn.calls[i]) }
+  }
+
+  // "No clear route" names the last turn that it was asked about, for which it had no way either.
+  claim if fails Refusal.no_route(from, to) {
+    last OldModule.turn returned :blocked
+      and names_turn(from, to, mission, OldModule.turn.calls.size - 1)
+  }
+
+  claim if fails Refusal.checks_disagree(from, to) {
+    Route.is_clear returned false and names_turn(from, to, mission, OldModule.turn.calls.size - 1)
+  }
 
   stops = mission.stops()
   intrusions = find_intrusions(stops, mission.cones)
@@ -57,6 +123,10 @@ pub fn plan(mission: Mission) -> List<Turn> {
   points = waypoints.around(mission.cones, stops.map(stop => stop.direction))
   var turns = List<Turn>()
   for i in 1..stops.size {
+    invariant OldModule.turn.calls.size == turns.size and turns.size == i - 1
+    invariant has_asked_in_order(mission)
+    invariant every k, turn in turns { turn.records(OldModule.turn.calls[k]) }
+
     turns.push(plan_turn(mission, points, stops[i - 1], stops[i]))
   }
 
@@ -64,13 +134,18 @@ pub fn plan(mission: Mission) -> List<Turn> {
 }
 
 fn find_intrusions(stops: [Target], cones: [Cone]) -> List<Intrusion> {
+  claim result == intrusions_of(stops, cones)
   claim result.is_empty() == every stop in stops {
     every cone in cones { not clearance.is_inside(stop.direction, cone) }
   }
 
   var intrusions = List<Intrusion>()
-  for stop in stops {
-    for cone in cones {
+  for i, stop in stops {
+    invariant intrusions == intrusions_of(stops[..i], cones)
+
+    for j, cone in cones {
+      invariant intrusions == intrusions_of(stops[..i], cones) + intrusions_by(stop, cones[..j])
+
       if clearance.is_inside(stop.direction, cone) {
         intrusions.push(Intrusion { stop: stop.name, cone: cone.name })
       }
@@ -81,10 +156,7 @@ fn find_intrusions(stops: [Target], cones: [Cone]) -> List<Intrusion> {
 }
 
 fn plan_turn(mission: Mission, points: [Direction], from: Target, to: Target) -> Turn {
-  claim if succeeds {
-    result.to == to.name and result.route.joins(from.direction, to.direction)
-  }
-
+  claim if succeeds { result.joins(from, to) }
   claim if succeeds {
     result.route.avoids(mission.cones) and result.is_no_longer_than_old()
   }
@@ -92,13 +164,17 @@ fn plan_turn(mission: Mission, points: [Direction], from: Target, to: Target) ->
   claim never fails Refusal.inside_cones(_)
 
   // The old module is asked about this very turn, and its answer is the one that's compared.
-  claim any OldModule.turn(cones, safe, start, end) returned answer {
-    identical(cones, mission.cones[..])
-      and identical(safe, mission.safe)
-      and identical(start, from.direction)
-      and identical(end, to.direction)
-      and (if succeeds { is_route_of(result.old_route, answer, start, safe, end) })
-      and (if fails Refusal.no_route(_, _) { answer is :blocked })
+  claim OldModule.turn.calls.size == 1 and asks_about(OldModule.turn.calls[0], mission, from, to)
+  claim if succeeds {
+    every call in OldModule.turn.calls { result.records(call) }
+  }
+
+  claim if fails Refusal.no_route(start, end) {
+    start == from.name and end == to.name and last OldModule.turn returned :blocked
+  }
+
+  claim if fails Refusal.checks_disagree(start, end) {
+    start == from.name and end == to.name and Route.is_clear returned false
   }
 
   old_turn = OldModule.turn(mission.cones, mission.safe, from.direction, to.direction)

@@ -13,6 +13,14 @@ test "targets are visited in the given order, even if it isn't the shortest or i
     == [Route(west, [], far), Route(far, [], near), Route(near, [], near), Route(near, [], far)]
 }
 
+test "each turn is compared with the old module's, through the mission's safe direction" {
+  (safe, near, hidden) = (at(90.0, -80.0), at(30.0, 0.0), at(70.0, 30.0))
+  turns = plan(Mission { ..mission_of([sun], west, [near, east, hidden]), safe })
+  expect turns[0].old_route == Route(west, [], near)
+  expect turns[1].old_route == Route(near, [safe], east)
+  expect turns[2].old_route is none
+}
+
 test "a mission with no targets has no turns" {
   expect plan(mission_of([sun], west, [])).is_empty()
 }
