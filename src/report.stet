@@ -6,21 +6,81 @@ import ./planner { Turn }
 import ./route { Route }
 import ./sky { Cone }
 
+// Below its heading, a table has a row for each point of the turn's route, which reads back as that
+// very point. The first and last rows are labeled with the turn's stops.
+spec fn lists(rows: [List<Text>], turn: Turn) -> Bool {
+  points = turn.route.points
+  rows.size == points.size + 1 and every i, point in points {
+    rows[i + 1] is [_, _, ra, dec, label]
+      and ra.to_float() == point.ra
+      and dec.to_float() == point.dec
+      and (if i == 0 { label == turn.from })
+      and (if i == points.size - 1 { label == turn.to })
+  }
+}
+
 pub fn text(mission: Mission, turns: [Turn]) -> Text {
+  // One table is laid out for each turn, in order, and each of them is in the text.
+  claim before unicode.format_table(rows, _) {
+    turns.get(unicode.format_table.calls.size) is some(turn) and lists(rows, turn)
+  }
+
+  claim unicode.format_table.calls.size == turns.size
+  claim every unicode.format_table returned laid_out { result.contains(laid_out) }
+
   var output = "", turned = 0.0
   for index, turn in turns {
-    output.add("Turn {index + 1}: {turn.from} to {turn.to}\n")
-    output.add(pointings(turn, turned, mission.degrees_per_second))
-    output.add(comparison(turn, mission.degrees_per_second))
-    output.add("Clearance: {least_clearance(turn.route, mission.cones)}\n\n")
+    invariant unicode.format_table.calls.size == index
+    invariant every unicode.format_table returned laid_out { output.contains(laid_out) }
+
+    heading = "Turn {index + 1}: {turn.from} to {turn.to}\n"
+    directions = pointings(turn, turned, mission.degrees_per_second)
+    summary = comparison(turn, mission.degrees_per_second)
+      + "Clearance: {least_clearance(turn.route, mission.cones)}\n\n"
+    section = "{heading}{directions}{summary}"
+    proof contains_middle(heading.bytes, directions.bytes, summary.bytes)
+    proof joining_keeps_parts(output.bytes, section.bytes)
+    output.add(section)
     turned += turn.route.angle()
   }
 
-  output + totals(turns, mission.degrees_per_second)
+  ending = totals(turns, mission.degrees_per_second)
+  proof joining_keeps_parts(output.bytes, ending.bytes)
+  output + ending
+}
+
+proof fn contains_middle(head: [u8], middle: [u8], tail: [u8]) {
+  claim (head + middle + tail).contains(middle)
+
+  prove appears_at(head + middle + tail, middle, head.size)
+}
+
+proof fn joining_keeps_parts(head: [u8], tail: [u8]) {
+  claim every piece: [u8] {
+    if head.contains(piece) or tail.contains(piece) { (head + tail).contains(piece) }
+  } by {
+    joining_keeps(head, tail, piece)
+  }
+}
+
+proof fn joining_keeps(head: [u8], tail: [u8], piece: [u8]) {
+  claim if head.contains(piece) or tail.contains(piece) { (head + tail).contains(piece) }
+
+  prove every at in 0..head.size + 1 {
+    if appears_at(head, piece, at) { appears_at(head + tail, piece, at) }
+  }
+
+  prove every at in 0..tail.size + 1 {
+    if appears_at(tail, piece, at) { appears_at(head + tail, piece, head.size + at) }
+  }
 }
 
 // Times count from the start of the mission, so this needs the angle of the earlier turns.
 fn pointings(turn: Turn, turned_before: F64, rate: Rate) -> Text {
+  claim before unicode.format_table(cells, _) { lists(cells, turn) }
+  claim unicode.format_table.calls.size == 1
+  claim every unicode.format_table returned laid_out { result == laid_out }
+
   var rows: List<List<Text>> = [["", "time (s)", "RA (deg)", "Dec (deg)"]], turned = turned_before
   points = turn.route.points
   for i, point in points {
@@ -34,8 +94,14 @@ fn pointings(turn: Turn, turned_before: F64, rate: Rate) -> Text {
 
 // Writes all of a coordinate's digits, since rounding could move a checked arc into a cone.
 fn exact(degrees: F64) -> Text {
+  claim result.to_float() == degrees
+
   short = degrees.to_fixed(4)
-  if short.to_float() == degrees { short } else { degrees.without_exponent() }
+  if short.to_float() == degrees { return short }
+
+  long = degrees.without_exponent()
+  if long.to_float() != degrees { panic("a coordinate's digits don't read back as it") }
+  long
 }
 
 fn comparison(turn: Turn, rate: Rate) -> Text {

@@ -13,6 +13,15 @@ test "a printed direction reads back as the same one" (direction: Direction) {
   expect exact(direction.dec).to_float() == direction.dec
 }
 
+test "a table reads back as its route once it's laid out" (route: Route) {
+  lines = pointings(Turn { from: "start", to: "T1", route, old_route: none }, 0.0, 1e-6).lines()
+  expect lines.size == route.points.size + 1
+  for i, point in route.points {
+    cells = lines[i + 1].words().list()
+    expect cells[1].to_float() == point.ra and cells[2].to_float() == point.dec
+  }
+}
+
 test "the nearest cone is named" {
   route = Route(at(40.0, 0.0), [at(0.0, 90.0)], at(140.0, 0.0))
   moon = Cone { ..cone(140.0, -10.0, 8.0), name: "Moon" }
