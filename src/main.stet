@@ -57,6 +57,10 @@ fn print_plan(mission: Mission) {
 
   claim never uses Stdout except [io.write_stdout]
 
+  // It's printed once, and a refusal or a failed write is never taken for success.
+  claim io.write_stdout.calls.size <= 1
+  claim if succeeds { io.write_stdout returned _ }
+
   turns = planner.plan(mission) catch refusal { fail explain(refusal) }
   io.write_stdout(report.text(mission, turns)) catch e {
     fail Failure { outcome: :lost_output, message: "the output is incomplete: {e}" }
@@ -64,6 +68,15 @@ fn print_plan(mission: Mission) {
 }
 
 fn main() -> u8 {
+  // The mission is planned just as it was read, and nothing else is printed but --help.
+  claim before print_plan(planned) {
+    any read_mission returned given { identical(planned, given) }
+  }
+
+  claim print_plan.calls.size <= 1
+  claim never uses Stdout except [print_plan, cli.read, cli.report]
+  claim if print_plan failed _ { result != 0 }
+
   options = cli.read<Options>("sunturn") catch e { return cli.report(e) }
   print_plan(read_mission(options.mission)) catch failure {
     return io.report(failure.outcome.exit_code, "sunturn: {system.unquoted_line(failure.message)}")

@@ -64,5 +64,8 @@ test "bad input is explained" with scenarios {
 }
 
 test "a fault in the C module has an exit code of its own" {
-  expect explain(:checks_disagree("start", "T1")).outcome.exit_code == 4
+  failure = explain(:checks_disagree("start", "T1"))
+  expect failure.outcome.exit_code == 4
+  expect failure.message
+    == "the C module passed an arc from start to T1 that failed the independent check"
 }
