@@ -1,5 +1,6 @@
 import random
 import ./samples { arc, at, cone, mission_of, random_cone, random_direction, sampled_clearance }
+import ./taut
 
 const sun = cone(90.0, 0.0, 30.0)
 const west = at(40.0, 0.0)
@@ -108,20 +109,6 @@ test "a thin ring between a cone and a very wide one is followed" {
   expect route.angle().is_near(90.0 * 45.0.to_radians().sin(), 0.01)
 }
 
-// Returns the true least angle round a cone at the north pole, between two stops that are `apart`
-// in right ascension. It runs along a tangent, the cone's edge and another tangent.
-fn taut_string(half_angle: F64, from: Direction, to: Direction, apart: F64) -> F64 {
-  radius = half_angle.to_radians()
-  var tangents = 0.0, wrapped = apart.to_radians()
-  for stop in [from, to] {
-    distance = (90.0 - stop.dec).to_radians()
-    tangents += (distance.cos() / radius.cos()).clamp(-1.0, 1.0).acos()
-    wrapped -= (radius.tan() / distance.tan()).clamp(-1.0, 1.0).acos()
-  }
-
-  if wrapped <= 0.0 { from.angle_to(to) } else { (tangents + wrapped * radius.sin()).to_degrees() }
-}
-
 test "a turn round one cone is within half a percent of the shortest possible" (seed: u64) {
   var rng = random.new(seed)
   half_angle = 1.0 + 84.0 * rng.float()
@@ -130,7 +117,7 @@ test "a turn round one cone is within half a percent of the shortest possible" (
   // The cube puts many of the stops close to the edge.
   from = at(ra, 89.99 - half_angle - 90.0 * rng.float().powi(3))
   to = at(ra + apart, 89.99 - half_angle - 90.0 * rng.float().powi(3))
-  least = taut_string(half_angle, from, to, apart)
+  least = taut.round_the_pole(half_angle, from, to, apart)
   angle = only_turn([cone(0.0, 90.0, half_angle)], from, to).route.angle()
   expect least - 1e-9 <= angle <= least * 1.005
 }
