@@ -179,7 +179,7 @@ fn plan_turn(mission: Mission, points: [Direction], from: Target, to: Target) ->
 
   old_turn = OldModule.turn(mission.cones, mission.safe, from.direction, to.direction)
   old_route = route_of(old_turn, from.direction, mission.safe, to.direction)
-  found = search.shortest(mission.cones, points, from.direction, to.direction)
+  found = propose(mission.cones, points, from.direction, to.direction)
   route = shorter(found, old_route) else fail Refusal.no_route(from.name, to.name)
 
   is_old_faulty = old_route is some(proposed) and not proposed.is_clear(mission.cones)
@@ -188,6 +188,13 @@ fn plan_turn(mission: Mission, points: [Direction], from: Target, to: Target) ->
   }
 
   Turn { from: from.name, to: to.name, route, old_route }
+}
+
+// A stop's exits only join the graph for its own turns, so that many stops can't make it large.
+fn propose(cones: [Cone], points: [Direction], from: Direction, to: Direction) -> Route? {
+  var graph = waypoints.exits(cones, from) + waypoints.exits(cones, to)
+  graph.extend(points)
+  search.shortest(cones, graph, from, to)
 }
 
 // The old turn can win, if the safe direction is nearer to a cone's edge than the waypoints are.

@@ -1,7 +1,7 @@
 // Compares planned turns with the true shortest ones.
 import random
 import ./planner
-import ./samples { at, cone, mission_of, moved, random_cone, random_direction }
+import ./samples { at, cone, direction_of, mission_of, moved, random_cone, random_direction }
 import ./sky { Cone, Direction }
 import ./taut
 
@@ -11,10 +11,21 @@ fn expect_short(cones: [Cone], from: Direction, to: Direction) {
   var mission = mission_of(cones, from, [to])
   mission.safe = cones[0].axis
   if least.is_finite() {
-    expect least - 1e-6 <= planner.plan(mission)[0].route.angle() <= least * 1.005
+    angle = planner.plan(mission)[0].route.angle()
+    expect least - 1e-6 <= angle <= least * 1.005 + standoff_cost(cones, [from, to])
   } else {
     expect planner.plan(mission) fails :no_route("start", "T1")
   }
+}
+
+// Routes keep 0.001 degrees from the edges, which adds pi times that on the way halfway round a
+// cone. Half a percent covers that, unless a cone is tiny or a stop is about as near to an edge.
+fn standoff_cost(cones: [Cone], stops: [Direction]) -> F64 {
+  is_tight = cones.any(near => {
+    near.half_angle < 1.0 or stops.any(stop => stop.angle_to(near.axis) - near.half_angle < 0.01)
+  })
+
+  if is_tight { 0.004 } else { 0.0 }
 }
 
 // Returns a number that's as likely to have any order of magnitude.
@@ -55,4 +66,69 @@ test "a turn among as many as five cones is short" (seed: u64) {
   var rng = random.new(seed)
   cones = List.filled_by(1 + rng.below(5), _ => random_cone(edit rng, 60.0))
   expect_short(cones, stop_beside(edit rng, cones, 0.01), stop_beside(edit rng, cones, 0.01))
+}
+
+// The C module keeps half of this from an edge.
+const closest = 2e-7
+
+test "a turn to a stop at a cone's edge doesn't pass it and double back" {
+  sun = cone(359.2786474130417, -47.2943712995511, 56.82929392916316)
+  from = at(327.9197678481919, 2.54023561225618)
+  to = at(319.24407484741465, -2.2012881258149917)
+  expect_short([sun], from, to)
+  expect_short([sun], to, from)
+}
+
+test "a turn between stops at the very edge of a cone is found, and is short" (seed: u64) {
+  var rng = random.new(seed)
+  half_angle = if rng.below(4) == 0 {
+    any_scale(edit rng, 1e-6, 1.0)
+  } else {
+    1.0 + 178.0 * rng.float()
+  }
+
+  sun = cone_anywhere(edit rng, half_angle)
+  (bearing, apart) = (360.0 * rng.float(), any_scale(edit rng, 0.01, 180.0))
+  from = moved(sun.axis, bearing, half_angle + any_scale(edit rng, closest, 0.1))
+  to = moved(sun.axis, bearing + apart, half_angle + any_scale(edit rng, closest, 0.1))
+  expect_short([sun], from, to)
+}
+
+// Returns a stop just outside both cones, at one of the two places where their edges cross. It's
+// none if they cross too shallowly for the distances that were drawn.
+fn stop_in_notch(edit rng: random.Rng, first: Cone, second: Cone) -> Direction? {
+  (a, b) = (first.axis.vector(), second.axis.vector())
+  across = try a.cross(b).normalize()
+  toward = across.cross(a)
+  x = (first.half_angle + any_scale(edit rng, closest, 0.1)).to_radians().cos()
+  along_b = (second.half_angle + any_scale(edit rng, closest, 0.1)).to_radians().cos()
+  y = (along_b - x * a.dot(b)) / toward.dot(b)
+  if x.hypot(y) > 1.0 { return none }
+
+  z = (1.0 - x.hypot(y).powi(2)).sqrt()
+  direction_of(a * x + toward * y + across * if rng.below(2) == 0 { z } else { -z })
+}
+
+test "a turn out of the notch where two cones meet is found, and is short" (seed: u64) {
+  var rng = random.new(seed)
+  (sun_angle, earth_angle) = (1.0 + 69.0 * rng.float(), 1.0 + 109.0 * rng.float())
+  sun = cone_anywhere(edit rng, sun_angle)
+  earth = overlapping(edit rng, sun, earth_angle)
+  from = stop_in_notch(edit rng, sun, earth) else return
+  expect_short([sun, earth], from, stop_beside(edit rng, [sun, earth], closest))
+  if stop_in_notch(edit rng, sun, earth) is some(to) { expect_short([sun, earth], from, to) }
+}
+
+test "a stop deep in a notch has a route" {
+  sun = cone(239.1204201049312, 22.189233873685602, 31.731524626758144)
+  earth = cone(192.42798927024387, 44.83357657590875, 49.28297603810001)
+  from = at(215.74468798831114, 0.08799496409839636)
+  expect_short([sun, earth], from, at(294.2651904948172, 53.307056490357176))
+}
+
+test "a turn out of a notch doesn't go round the far side of both cones" {
+  sun = cone(193.43470777059179, 39.13781933181285, 29.69781164033075)
+  earth = cone(159.0971283748696, 3.4764038116402585, 57.11523168237405)
+  from = at(215.75203451298617, 16.700618484724295)
+  expect_short([sun, earth], from, at(216.34617586405278, 8.7028437556751))
 }

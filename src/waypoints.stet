@@ -59,6 +59,47 @@ fn polygon(circle: Circle, cones: [Cone], stops: [Vector]) -> List<Direction> {
   points
 }
 
+const near_edge = 0.01
+const longest_exit = 5.0
+
+// Returns waypoints that lead away from a stop that's near an edge. Such a stop can be inside the
+// polygons, where the cones hide most of their corners from it, or in a notch, all of them.
+pub fn exits(cones: [Cone], stop: Direction) -> List<Direction> {
+  near = cones.filter(cone => gap(stop, cone) < near_edge).sorted_by(cone => gap(stop, cone))
+  origin = stop.vector()
+  outwards = near.filter_map(cone => origin.cross(origin.cross(cone.axis.vector())).normalize())
+  straight_out = outwards.first() else return []
+  var points = exit_along(straight_out, origin, near[..1])
+
+  // A notch opens midway between the two edges that face each other most squarely.
+  left = most_opposed(outwards, straight_out)
+  if near.size > 1 and (left + most_opposed(outwards, left)).normalize() is some(midway) {
+    points.append(exit_along(midway, origin, near))
+  }
+
+  points.retain(point => not cones.any(cone => clearance.is_inside(point, cone)))
+  points
+}
+
+// Returns points at doubling distances, up to the first that stands off from all the cones.
+fn exit_along(heading: Vector, origin: Vector, cones: [Cone]) -> List<Direction> {
+  var points = List<Direction>(), distance = standoff
+  while distance <= longest_exit {
+    point = rounded(origin * distance.to_radians().cos() + heading * distance.to_radians().sin())
+    points.push(point)
+    if cones.all(cone => gap(point, cone) >= standoff) { break }
+    distance *= 2.0
+  }
+
+  points
+}
+
+fn gap(point: Direction, cone: Cone) -> F64 { point.angle_to(cone.axis) - cone.half_angle }
+
+fn most_opposed(headings: [Vector], other: Vector) -> Vector {
+  headings.min_by(heading => heading.dot(other)) else other
+}
+
 // A circle just outside a cone's edge. Bearings round it go from north to east.
 data Circle { center: Vector, north: Vector, east: Vector, radius: F64 }
 
