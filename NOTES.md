@@ -28,6 +28,8 @@ SPEC.md is a short brief, so these were decided without the team.
   degrees away, so a stop between those two distances has no route.
 - Waypoints have four decimal places, and routes through them pass about 0.001 degrees from a cone's
   edge. So a gap under 0.01 degrees may be missed, and the turn then goes round or is refused.
+- A stop at an edge, or in the notch where two cones meet, has a way out. But if one of the two is
+  wider than 90 degrees and they overlap by under 0.001, the notch may be too thin for waypoints.
 - No arc is longer than 179.9 degrees, since no single arc joins opposite directions. A longer turn
   has a waypoint. Measuring an arc allows 0.000000001 degrees for rounding.
 - The start, the targets and the safe direction are printed with all their digits, and never rounded.

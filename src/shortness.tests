@@ -18,14 +18,16 @@ fn expect_short(cones: [Cone], from: Direction, to: Direction) {
   }
 }
 
-// Routes keep 0.001 degrees from the edges, which adds pi times that on the way halfway round a
+// Routes keep 0.001 degrees from the edges, which adds pi times that for each half turn round a
 // cone. Half a percent covers that, unless a cone is tiny or a stop is about as near to an edge.
 fn standoff_cost(cones: [Cone], stops: [Direction]) -> F64 {
-  is_tight = cones.any(near => {
-    near.half_angle < 1.0 or stops.any(stop => stop.angle_to(near.axis) - near.half_angle < 0.01)
-  })
+  has_tiny_cone = cones.any(near => near.half_angle < 1.0)
+  has_close_stop =
+    cones.any(near => stops.any(stop => stop.angle_to(near.axis) - near.half_angle < 0.01))
 
-  if is_tight { 0.004 } else { 0.0 }
+  // Another cone can force the route all the way round a tiny one.
+  if has_tiny_cone and cones.size > 1 { return 0.007 }
+  if has_tiny_cone or has_close_stop { 0.004 } else { 0.0 }
 }
 
 // Returns a number that's as likely to have any order of magnitude.
@@ -131,4 +133,69 @@ test "a turn out of a notch doesn't go round the far side of both cones" {
   earth = cone(159.0971283748696, 3.4764038116402585, 57.11523168237405)
   from = at(215.75203451298617, 16.700618484724295)
   expect_short([sun, earth], from, at(216.34617586405278, 8.7028437556751))
+}
+
+test "a turn out of the thin notch between cones that barely overlap is found, and is short" (
+  seed: u64,
+) {
+  var rng = random.new(seed)
+  (sun_angle, earth_angle) = (1.0 + 59.0 * rng.float(), 1.0 + 109.0 * rng.float())
+  sun = cone_anywhere(edit rng, sun_angle)
+
+  // Beside a cone that's wider than a hemisphere, the notch curves, and has to hold waypoints.
+  least_overlap = if earth_angle <= 90.0 { 1e-6 } else { 0.001 }
+  apart = sun_angle + earth_angle - any_scale(edit rng, least_overlap, 0.1)
+  earth = Cone {
+    name: "Earth",
+    axis: moved(sun.axis, 360.0 * rng.float(), apart),
+    half_angle: earth_angle,
+  }
+
+  from = stop_in_notch(edit rng, sun, earth) else return
+  expect_short([sun, earth], from, stop_beside(edit rng, [sun, earth], 0.01))
+}
+
+test "a stop in a curved notch that's too thin for waypoints is refused" {
+  sun = cone(277.6018164393508, -7.258013999075618, 47.00919349807272)
+  earth = cone(120.28400032757165, 1.4342173601184411, 109.64653972081928)
+  from = at(230.2347800652288, -14.769056932780611)
+  mission = mission_of([sun, earth], from, [at(234.56395781406997, -34.68888993341225)])
+  expect planner.plan(mission) fails :no_route("start", "T1")
+}
+
+test "a turn out of a notch where three cones meet is short, whichever is nearest" {
+  (stop, nearest) = (at(100.0, 20.0), each(0..3))
+  cones = List.filled_by(3, i => Cone {
+    name: "Sun",
+    axis: moved(stop, [95.0, 170.0, 265.0][i], 30.0),
+    half_angle: 30.0 - if i == nearest { closest } else { 2.0 * closest },
+  })
+
+  expect_short(cones, stop, moved(stop, each(-30.0, 30.0, 180.0), 70.0))
+}
+
+test "a turn past a small cone on a large one's edge is short" (seed: u64) {
+  var rng = random.new(seed)
+  (earth_angle, moon_angle) = (20.0 + 90.0 * rng.float(), any_scale(edit rng, 0.001, 5.0))
+  earth = cone_anywhere(edit rng, earth_angle)
+  moon = overlapping(edit rng, earth, moon_angle)
+  from = stop_in_notch(edit rng, earth, moon) else return
+  to = stop_in_notch(edit rng, earth, moon) else stop_beside(edit rng, [earth, moon], closest)
+  expect_short([earth, moon], from, to)
+}
+
+test "a turn between stops at the very edges of as many as five cones is short" (seed: u64) {
+  var rng = random.new(seed)
+  cones = List.filled_by(1 + rng.below(5), _ => random_cone(edit rng, 60.0))
+  expect_short(cones, stop_beside(edit rng, cones, closest), stop_beside(edit rng, cones, closest))
+}
+
+test "a turn to the opposite side of the sky is short" (seed: u64) {
+  var rng = random.new(seed)
+  cones = List.filled_by(1 + rng.below(3), _ => random_cone(edit rng, 60.0))
+  from = stop_beside(edit rng, cones, 0.01)
+  to = moved(from, 360.0 * rng.float(), 180.0 - any_scale(edit rng, 1e-9, 1.0))
+  if cones.all(other => to.angle_to(other.axis) - other.half_angle >= closest) {
+    expect_short(cones, from, to)
+  }
 }

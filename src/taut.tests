@@ -89,7 +89,8 @@ fn is_allowed(direction: Direction, cones: [Cone]) -> Bool {
 // Returns the angle from one point to another, directly or else along an edge that they share.
 fn step(from: Point, to: Point, cones: [Cone]) -> F64 {
   (path, angle) = (arc(from.direction, to.direction), from.direction.angle_to(to.direction))
-  if angle < 179.9999 and cones.all(obstacle => clearance.between(path, obstacle) > -rounding) {
+  if angle < 179.999_999_9
+      and cones.all(obstacle => clearance.between(path, obstacle) > -rounding) {
     angle
   } else if from.edge is some(edge) and to.edge == edge {
     along_edge(cones[edge], from.direction, to.direction, cones)
