@@ -1,5 +1,5 @@
 #!/usr/bin/env python3
-"""Plans large missions with the built program, and checks the printed text from scratch."""
+"""Plans large and awkward missions with the built program, and checks its text from scratch."""
 import json
 import math
 import os
@@ -8,6 +8,8 @@ import re
 import subprocess
 
 RATE = 0.5
+LONGEST_ARC = 179.9 + 1e-9
+OLD_MARGIN = 1e-7
 ROW = re.compile(r"^ +([\d.]+) +([\d.]+) +(-?[\d.]+)  (.+)$", re.MULTILINE)
 
 
@@ -28,13 +30,20 @@ def stays_out(a, b, axis, half_angle):
     if sum(gaps) > angle(a, b):
         return True
 
+    # The arc is its chord, stretched by at most this much. That's quicker along a long, flat edge.
     total = [x + y for x, y in zip(a, b)]
+    stretch = 2 / math.hypot(*total)
+    nearest = math.cos(math.radians(half_angle + min(gaps)))
+    if max(nearest, nearest * stretch) < math.cos(math.radians(half_angle)) - 1e-14:
+        return True
+
     middle = [x / math.hypot(*total) for x in total]
     return stays_out(a, middle, axis, half_angle) and stays_out(middle, b, axis, half_angle)
 
 
 def is_clear(points, cones):
-    return all(stays_out(a, b, *cone) for a, b in zip(points, points[1:]) for cone in cones)
+    return all(angle(a, b) <= LONGEST_ARC and all(stays_out(a, b, *cone) for cone in cones)
+               for a, b in zip(points, points[1:]))
 
 
 def length(points):
@@ -63,6 +72,67 @@ def random_mission(cone_count, widest, target_count):
             "targets": targets}
 
 
+def at(ra, dec):
+    return {"ra": ra, "dec": dec}
+
+
+def moved(direction, bearing, distance):
+    """Bearings go from north to east."""
+    north = vector(at(direction["ra"], direction["dec"] + 90))
+    east = vector(at(direction["ra"] + 90, 0))
+    bearing, distance = math.radians(bearing), math.radians(distance)
+    heading = [n * math.cos(bearing) + e * math.sin(bearing) for n, e in zip(north, east)]
+    x, y, z = (here * math.cos(distance) + ahead * math.sin(distance)
+               for here, ahead in zip(vector(direction), heading))
+    return at(math.degrees(math.atan2(y, x)) % 360, math.degrees(math.atan2(z, math.hypot(x, y))))
+
+
+def gap(direction, cone):
+    return angle(vector(direction), vector(cone["axis"])) - cone["half_angle"]
+
+
+def notches(first, second, height):
+    """Yields the places `height` outside both cones, by halving bearings round the first."""
+    def place(bearing):
+        return moved(first["axis"], bearing, first["half_angle"] + height)
+
+    def is_open(bearing):
+        return gap(place(bearing), second) > height
+
+    for low, high in zip(range(360), range(1, 361)):
+        if is_open(low) != is_open(high):
+            for _ in range(50):
+                middle = (low + high) / 2
+                low, high = (middle, high) if is_open(middle) == is_open(low) else (low, middle)
+            yield place(low)
+
+
+def awkward_mission(*shapes):
+    """Stops are at edges, in notches, at the poles, and opposite the last stop."""
+    rng = random.Random(1)
+    cones = [{"name": f"C{i}", "axis": at(ra, dec), "half_angle": half_angle}
+             for i, (ra, dec, half_angle) in enumerate(shapes)]
+    places = [at(ra, dec) for ra in (0, 1e-20, 123.456789, 360)
+              for dec in (-90, -0.0, 89.9999999, 90)]
+    for height in (2e-7, 1e-5, 0.0009, 0.02):
+        for i, cone in enumerate(cones):
+            bearing = rng.uniform(0, 360)
+            places += [moved(cone["axis"], bearing + apart, cone["half_angle"] + height)
+                       for apart in (0, 0.1, 10, 180)]
+            places += [place for other in cones[:i] for place in notches(cone, other, height)]
+
+    stops = []
+    for place in places + rng.sample(places, len(places)):
+        opposite = moved(place, rng.uniform(0, 360), rng.choice([179.89, 179.95, 180]))
+        stops += [place, opposite, place]
+
+    start, *rest = [stop for stop in stops if all(gap(stop, cone) > 1.5e-7 for cone in cones)]
+    safe = max(rest, key=lambda stop: min((gap(stop, cone) for cone in cones), default=0))
+    targets = [{"name": f"T{i}", "direction": stop} for i, stop in enumerate(rest)]
+    return {"degrees_per_second": RATE, "cones": cones, "safe": safe, "start": start,
+            "targets": targets}
+
+
 def figure(label, text):
     found = re.search(rf"^{label}: +([\d.]+) deg", text, re.MULTILINE)
     return found and float(found[1])
@@ -75,12 +145,16 @@ def check(mission):
     assert len(turns) == len(mission["targets"])
 
     cones = [(vector(cone["axis"]), cone["half_angle"]) for cone in mission["cones"]]
-    previous, turned, saved = mission["start"], 0, 0
-    for turn, target in zip(turns, mission["targets"]):
+    old_cones = [(axis, half_angle + OLD_MARGIN) for axis, half_angle in cones]
+    previous, turned, saved = {"name": "start", "direction": mission["start"]}, 0, 0
+    for number, (turn, target) in enumerate(zip(turns, mission["targets"]), 1):
+        assert turn.startswith(f"Turn {number}: {previous['name']} to {target['name']}\n"), turn
         rows = ROW.findall(turn)
+        assert len(rows) == len(turn.splitlines()) - 5, turn
         directions = [{"ra": float(ra), "dec": float(dec)} for _, ra, dec, _ in rows]
-        assert (directions[0], directions[-1]) == (previous, target["direction"]), turn
-        assert rows[-1][3] == target["name"], turn
+        assert (directions[0], directions[-1]) == (previous["direction"], target["direction"]), turn
+        labels = [previous["name"], *["(via)"] * (len(rows) - 2), target["name"]]
+        assert [row[3] for row in rows] == labels, turn
 
         points = [vector(direction) for direction in directions]
         assert is_clear(points, cones), turn
@@ -89,7 +163,7 @@ def check(mission):
             assert abs(float(row[0]) - (turned + length(points[:i + 1])) / RATE) < 0.0051, turn
 
         old_ways = [[points[0], points[-1]], [points[0], vector(mission["safe"]), points[-1]]]
-        old = next((way for way in old_ways if is_clear(way, cones)), None)
+        old = next((way for way in old_ways if is_clear(way, old_cones)), None)
         if old is None:
             assert "Old turn:  blocked" in turn, turn
         else:
@@ -97,11 +171,33 @@ def check(mission):
             assert abs(figure("Old turn", turn) - length(old)) < 0.0051, turn
             saved += length(old) - length(points)
 
-        previous, turned = target["direction"], turned + length(points)
+        previous, turned = target, turned + length(points)
 
     assert abs(figure("New total", totals) - turned) < 0.0051, totals
     assert abs(figure("Saved", totals) - saved) < 0.0051, totals
 
 
+def check_refusal(mission):
+    """Widens the cones over some of the stops, and expects every one of those to be named."""
+    for cone in mission["cones"]:
+        cone["half_angle"] += 30
+
+    stops = [{"name": "start", "direction": mission["start"]}, *mission["targets"]]
+    reasons = [f"{stop['name']} is inside the {cone['name']} cone"
+               for stop in stops for cone in mission["cones"] if gap(stop["direction"], cone) <= 0]
+    run = subprocess.run([os.environ["PROGRAM"]], input=json.dumps(mission), text=True,
+                         capture_output=True)
+    assert (run.returncode, run.stdout) == (1, "")
+    assert run.stderr == f"sunturn: refused: {'; '.join(reasons)}\n"
+
+
 check(random_mission(cone_count=5, widest=50, target_count=1000))
 check(random_mission(cone_count=100, widest=8, target_count=20))
+check(awkward_mission())
+check(awkward_mission((0, 90, 1e-6)))
+check(awkward_mission((0, 0, 89.5)))
+check(awkward_mission((30, -85, 170)))
+check(awkward_mission((0, 45, 44.999999), (200, -30, 59.9995)))  # The poles are at their edges.
+check(awkward_mission((288.4, -22.4, 45), (250, -26, 15), (200, -35, 68)))
+check(awkward_mission((100, 20, 45), (90, -70, 110)))
+check_refusal(random_mission(cone_count=5, widest=50, target_count=10_000))
