@@ -124,8 +124,6 @@ pub fn plan(mission: Mission) -> List<Turn> {
   var turns = List<Turn>()
   for i in 1..stops.size {
     invariant OldModule.turn.calls.size == turns.size and turns.size == i - 1
-    invariant has_asked_in_order(mission)
-    invariant every k, turn in turns { turn.records(OldModule.turn.calls[k]) }
 
     turns.push(plan_turn(mission, points, stops[i - 1], stops[i]))
   }

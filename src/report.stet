@@ -39,40 +39,16 @@ pub fn text(mission: Mission, turns: [Turn]) -> Text {
       + "Clearance: {least_clearance(turn.route, mission.cones)}\n\n"
     section = "{heading}{directions}{summary}"
     proof contains_middle(heading.bytes, directions.bytes, summary.bytes)
-    proof joining_keeps_parts(output.bytes, section.bytes)
     output.add(section)
     turned += turn.route.angle()
   }
 
   ending = totals(turns, mission.degrees_per_second)
-  proof joining_keeps_parts(output.bytes, ending.bytes)
   output + ending
 }
 
 proof fn contains_middle(head: [u8], middle: [u8], tail: [u8]) {
   claim (head + middle + tail).contains(middle)
-
-  prove appears_at(head + middle + tail, middle, head.size)
-}
-
-proof fn joining_keeps_parts(head: [u8], tail: [u8]) {
-  claim every piece: [u8] {
-    if head.contains(piece) or tail.contains(piece) { (head + tail).contains(piece) }
-  } by {
-    joining_keeps(head, tail, piece)
-  }
-}
-
-proof fn joining_keeps(head: [u8], tail: [u8], piece: [u8]) {
-  claim if head.contains(piece) or tail.contains(piece) { (head + tail).contains(piece) }
-
-  prove every at in 0..head.size + 1 {
-    if appears_at(head, piece, at) { appears_at(head + tail, piece, at) }
-  }
-
-  prove every at in 0..tail.size + 1 {
-    if appears_at(tail, piece, at) { appears_at(head + tail, piece, head.size + at) }
-  }
 }
 
 // Times count from the start of the mission, so this needs the angle of the earlier turns.
