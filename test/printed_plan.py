@@ -10,6 +10,7 @@ import subprocess
 RATE = 0.5
 LONGEST_ARC = 179.9 + 1e-9
 OLD_MARGIN = 1e-7
+TIME_LIMIT = 30  # Seconds for one mission. The slowest takes about five.
 ROW = re.compile(r"^ +([\d.]+) +([\d.]+) +(-?[\d.]+)  (.+)$", re.MULTILINE)
 
 
@@ -50,20 +51,20 @@ def length(points):
     return sum(angle(a, b) for a, b in zip(points, points[1:]))
 
 
+def anywhere(rng):
+    return {"ra": rng.uniform(0, 360), "dec": math.degrees(math.asin(rng.uniform(-1, 1)))}
+
+
 def random_mission(cone_count, widest, target_count):
     rng = random.Random(1)
-
-    def anywhere():
-        return {"ra": rng.uniform(0, 360), "dec": math.degrees(math.asin(rng.uniform(-1, 1)))}
-
     cones = [
-        {"name": f"C{i}", "axis": anywhere(), "half_angle": rng.uniform(widest / 3, widest)}
+        {"name": f"C{i}", "axis": anywhere(rng), "half_angle": rng.uniform(widest / 3, widest)}
         for i in range(cone_count)
     ]
 
     def allowed():
         while True:
-            choice = anywhere()
+            choice = anywhere(rng)
             if all(angle(vector(choice), vector(c["axis"])) > c["half_angle"] for c in cones):
                 return choice
 
@@ -133,15 +134,39 @@ def awkward_mission(*shapes):
             "targets": targets}
 
 
+def starry_mission(shapes, start, target, seed):
+    """Fills the sky up to 1,000 cones with bright stars, which keep off the two stops."""
+    rng = random.Random(seed)
+    cones = [{"name": f"C{i}", "axis": axis, "half_angle": half_angle}
+             for i, (axis, half_angle) in enumerate(shapes)]
+    while len(cones) < 1000:
+        star = {"name": "Star", "axis": anywhere(rng), "half_angle": 1}
+        if gap(start, star) > 0.1 and gap(target, star) > 0.1:
+            cones.append(star)
+
+    return {"degrees_per_second": RATE, "cones": cones, "safe": start, "start": start,
+            "targets": [{"name": "T", "direction": target}]}
+
+
+def belt(pole, count):
+    """Returns overlapping cones that cut the sky in two."""
+    return [(moved(pole, 360 * i / count, 90), 186 / count) for i in range(count)]
+
+
+def run(mission):
+    return subprocess.run([os.environ["PROGRAM"]], input=json.dumps(mission), text=True,
+                          capture_output=True, timeout=TIME_LIMIT)
+
+
 def figure(label, text):
     found = re.search(rf"^{label}: +([\d.]+) deg", text, re.MULTILINE)
     return found and float(found[1])
 
 
 def check(mission):
-    printed = subprocess.run([os.environ["PROGRAM"]], input=json.dumps(mission), text=True,
-                             stdout=subprocess.PIPE, check=True).stdout
-    *turns, totals = printed.split("\n\n")
+    result = run(mission)
+    assert result.returncode == 0, result.stderr
+    *turns, totals = result.stdout.split("\n\n")
     assert len(turns) == len(mission["targets"])
 
     cones = [(vector(cone["axis"]), cone["half_angle"]) for cone in mission["cones"]]
@@ -185,10 +210,15 @@ def check_refusal(mission):
     stops = [{"name": "start", "direction": mission["start"]}, *mission["targets"]]
     reasons = [f"{stop['name']} is inside the {cone['name']} cone"
                for stop in stops for cone in mission["cones"] if gap(stop["direction"], cone) <= 0]
-    run = subprocess.run([os.environ["PROGRAM"]], input=json.dumps(mission), text=True,
-                         capture_output=True)
-    assert (run.returncode, run.stdout) == (1, "")
-    assert run.stderr == f"sunturn: refused: {'; '.join(reasons)}\n"
+    result = run(mission)
+    assert (result.returncode, result.stdout) == (1, "")
+    assert result.stderr == f"sunturn: refused: {'; '.join(reasons)}\n"
+
+
+def check_no_route(mission):
+    result = run(mission)
+    assert (result.returncode, result.stdout) == (1, "")
+    assert result.stderr == "sunturn: refused: found no clear route from start to T\n"
 
 
 check(random_mission(cone_count=5, widest=50, target_count=1000))
@@ -201,3 +231,4 @@ check(awkward_mission((0, 45, 44.999999), (200, -30, 59.9995)))  # The poles are
 check(awkward_mission((288.4, -22.4, 45), (250, -26, 15), (200, -35, 68)))
 check(awkward_mission((100, 20, 45), (90, -70, 110)))
 check_refusal(random_mission(cone_count=5, widest=50, target_count=10_000))
+check_no_route(starry_mission(belt(at(0, 90), 6), at(0, 50), at(0, -60), seed=2))
