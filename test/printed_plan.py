@@ -221,6 +221,21 @@ def check_no_route(mission):
     assert result.stderr == "sunturn: refused: found no clear route from start to T\n"
 
 
+def check_among_stars(seed):
+    """However far a turn has to stray from the direct arc, its answer comes in time."""
+    rng = random.Random(seed)
+    start, bearing = anywhere(rng), rng.uniform(0, 360)
+    earth = moved(start, bearing, rng.uniform(70, 85))
+    behind = moved(start, bearing, rng.uniform(155, 175))
+    check(starry_mission([(earth, 68)], start, behind, seed))
+    check(starry_mission([], start, moved(start, bearing, 180), seed))
+
+    wall = belt(moved(start, rng.uniform(0, 360), 5), rng.randint(4, 12))
+    beyond = moved(start, bearing, rng.uniform(150, 180))
+    check(starry_mission(wall[1:], start, beyond, seed))
+    check_no_route(starry_mission(wall, start, beyond, seed))
+
+
 check(random_mission(cone_count=5, widest=50, target_count=1000))
 check(random_mission(cone_count=100, widest=8, target_count=20))
 check(awkward_mission())
@@ -232,3 +247,5 @@ check(awkward_mission((288.4, -22.4, 45), (250, -26, 15), (200, -35, 68)))
 check(awkward_mission((100, 20, 45), (90, -70, 110)))
 check_refusal(random_mission(cone_count=5, widest=50, target_count=10_000))
 check_no_route(starry_mission(belt(at(0, 90), 6), at(0, 50), at(0, -60), seed=2))
+for seed in range(2):
+    check_among_stars(seed)
