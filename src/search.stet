@@ -17,6 +17,10 @@ fn Node.new(direction: Direction, goal: Vector) -> Node {
   Node { direction, vector, to_goal: angle_between(vector, goal) }
 }
 
+// Most routes stay close to the direct arc, so the search first allows them only a little more than
+// its angle, and then more and more.
+const slacks = [0.01, 0.03, 0.1, 0.3, 1.0, 3.0, 10.0, 30.0, 100.0, F64.infinity()]
+
 pub fn shortest(cones: [Cone], waypoints: [Direction], from: Direction, to: Direction) -> Route? {
   claim if result is some(route) { route.joins(from, to) }
 
@@ -26,44 +30,50 @@ pub fn shortest(cones: [Cone], waypoints: [Direction], from: Direction, to: Dire
   ends: List<Node> = [Node { ..Node(from, goal), from_start: 0.0 }, Node(to, goal)]
   nodes = waypoints.map(waypoint => Node(waypoint, goal))
 
-  // A route of at most `limit` can only use waypoints in an ellipse around the direct arc. Most
-  // routes stay close to that arc, so this begins with a thin ellipse and widens it.
-  var slack = 0.25
-  loop {
+  for slack in slacks {
+    // A route of at most `limit` can only use waypoints in an ellipse around the direct arc.
     limit = angle_between(origin, goal) + slack
     nearby = nodes.filter(node => angle_between(origin, node.vector) + node.to_goal <= limit)
-    is_whole_graph = nearby.size == nodes.size
-    found = a_star(cones, (copy ends) + nearby).map(via => Route(from, via, to))
-    if is_whole_graph or (found is some(route) and route.angle() <= limit) { return found }
-    slack *= 2.0
+    if a_star(cones, (copy ends) + nearby, limit) is some(via) { return Route(from, via, to) }
   }
+
+  none
 }
 
 const start_index = 0
 const goal_index = 1
 
-// Returns the waypoints of the shortest route from the first node to the second.
-fn a_star(cones: [Cone], take nodes: List<Node>) -> List<Direction>? {
+// Returns the waypoints of the shortest route from the first node to the second, if it's no
+// longer than `limit`.
+fn a_star(cones: [Cone], take nodes: List<Node>, limit: F64) -> List<Direction>? {
   var open = List.filled_by(nodes.size, i => i)
   loop {
     nearest = try open.find_min_by(i => nodes[i].from_start + nodes[i].to_goal)
     current = open.swap_remove(nearest)
     if not nodes[current].from_start.is_finite() { return none }
     if current == goal_index { return waypoints_before(goal_index, nodes) }
-    relax(cones, edit nodes, current, open)
+    relax(cones, edit nodes, current, open, limit)
   }
 }
 
-// Reroutes through `current` each open node that's nearer that way.
-fn relax(cones: [Cone], edit nodes: [Node], current: Size, open: [Int]) {
+// Reroutes through `current` each open node that's nearer that way, and stays within the limit.
+fn relax(cones: [Cone], edit nodes: [Node], current: Size, open: [Int], limit: F64) {
   here = nodes[current]
   shortcuts = open.filter_map(i => {
     angle = here.from_start + angle_between(here.vector, nodes[i].vector)
-    if angle < nodes[i].from_start { (i, angle) } else { none }
+    if angle < nodes[i].from_start and angle + nodes[i].to_goal <= limit {
+      (i, angle)
+    } else {
+      none
+    }
   })
 
+  if shortcuts.is_empty() { return }
+
+  // The old module stops at the first cone that blocks an arc, and that's usually a near one.
+  nearest_first = cones.sorted_by(cone => cone.gap_to(here.direction))
   arcs = shortcuts.map(((i, _)) => Arc { from: here.direction, to: nodes[i].direction })
-  is_clear = OldModule.check_arcs(cones, arcs)
+  is_clear = OldModule.check_arcs(nearest_first, arcs)
   for position, (i, angle) in shortcuts {
     if is_clear[position] {
       nodes[i].from_start = angle

@@ -36,3 +36,6 @@ pub fn angle_between(a: Vector, b: Vector) -> F64 {
 pub fn Direction.angle_to(self, other: Direction) -> F64 {
   angle_between(@vector(), other.vector())
 }
+
+// Returns how far a direction is from the cone's edge, which is negative if it's inside.
+pub fn Cone.gap_to(self, direction: Direction) -> F64 { direction.angle_to(@axis) - @half_angle }

@@ -65,7 +65,7 @@ const longest_exit = 5.0
 // Returns waypoints that lead away from a stop that's near an edge. Such a stop can be inside the
 // polygons, where the cones hide most of their corners from it, or in a notch, all of them.
 pub fn exits(cones: [Cone], stop: Direction) -> List<Direction> {
-  near = cones.filter(cone => gap(stop, cone) < near_edge).sorted_by(cone => gap(stop, cone))
+  near = cones.filter(cone => cone.gap_to(stop) < near_edge).sorted_by(cone => cone.gap_to(stop))
   origin = stop.vector()
   outwards = near.filter_map(cone => origin.cross(origin.cross(cone.axis.vector())).normalize())
   straight_out = outwards.first() else return []
@@ -87,14 +87,12 @@ fn exit_along(heading: Vector, origin: Vector, cones: [Cone]) -> List<Direction>
   while distance <= longest_exit {
     point = rounded(origin * distance.to_radians().cos() + heading * distance.to_radians().sin())
     points.push(point)
-    if cones.all(cone => gap(point, cone) >= standoff) { break }
+    if cones.all(cone => cone.gap_to(point) >= standoff) { break }
     distance *= 2.0
   }
 
   points
 }
-
-fn gap(point: Direction, cone: Cone) -> F64 { point.angle_to(cone.axis) - cone.half_angle }
 
 fn most_opposed(headings: [Vector], other: Vector) -> Vector {
   headings.min_by(heading => heading.dot(other)) else other
