@@ -4,9 +4,8 @@ import ./clearance
 import ./mission { Mission, Target }
 import ./old_module { OldModule, OldTurn }
 import ./route { Route }
-import ./search
+import ./routing
 import ./sky { Cone, Direction, Name }
-import ./waypoints
 
 // `old_route` is none if the old module is blocked.
 pub data Turn { from: Name, to: Name, route: Route, old_route: Route? }
@@ -120,12 +119,11 @@ pub fn plan(mission: Mission) -> List<Turn> {
   intrusions = find_intrusions(stops, mission.cones)
   if not intrusions.is_empty() { fail Refusal.inside_cones(intrusions) }
 
-  points = waypoints.around(mission.cones, stops.map(stop => stop.direction))
   var turns = List<Turn>()
   for i in 1..stops.size {
     invariant OldModule.turn.calls.size == turns.size and turns.size == i - 1
 
-    turns.push(plan_turn(mission, points, stops[i - 1], stops[i]))
+    turns.push(plan_turn(mission, stops[i - 1], stops[i]))
   }
 
   turns
@@ -153,7 +151,7 @@ fn find_intrusions(stops: [Target], cones: [Cone]) -> List<Intrusion> {
   intrusions
 }
 
-fn plan_turn(mission: Mission, points: [Direction], from: Target, to: Target) -> Turn {
+fn plan_turn(mission: Mission, from: Target, to: Target) -> Turn {
   claim if succeeds { result.joins(from, to) }
   claim if succeeds {
     result.route.avoids(mission.cones) and result.is_no_longer_than_old()
@@ -177,7 +175,7 @@ fn plan_turn(mission: Mission, points: [Direction], from: Target, to: Target) ->
 
   old_turn = OldModule.turn(mission.cones, mission.safe, from.direction, to.direction)
   old_route = route_of(old_turn, from.direction, mission.safe, to.direction)
-  found = propose(mission.cones, points, from.direction, to.direction)
+  found = routing.propose(mission.cones, from.direction, to.direction)
   route = shorter(found, old_route) else fail Refusal.no_route(from.name, to.name)
 
   is_old_faulty = old_route is some(proposed) and not proposed.is_clear(mission.cones)
@@ -186,13 +184,6 @@ fn plan_turn(mission: Mission, points: [Direction], from: Target, to: Target) ->
   }
 
   Turn { from: from.name, to: to.name, route, old_route }
-}
-
-// A stop's exits only join the graph for its own turns, so that many stops can't make it large.
-fn propose(cones: [Cone], points: [Direction], from: Direction, to: Direction) -> Route? {
-  var graph = waypoints.exits(cones, from) + waypoints.exits(cones, to)
-  graph.extend(points)
-  search.shortest(cones, graph, from, to)
 }
 
 // The old turn can win, if the safe direction is nearer to a cone's edge than the waypoints are.

@@ -1,5 +1,7 @@
 import random
-import ./samples { arc, at, cone, mission_of, random_cone, random_direction, sampled_clearance }
+import ./samples {
+  arc, at, cone, mission_of, moved, random_cone, random_direction, sampled_clearance,
+}
 import ./taut
 
 const sun = cone(90.0, 0.0, 30.0)
@@ -57,13 +59,8 @@ test "an overlong arc that the C module wrongly passes is refused" {
 }
 
 test "a searched route that the C module wrongly passes is refused" {
-  // The planner's first check of arcs is for waypoints, so this asks for a single turn.
   OldModule.check_arcs.answer_next([true])
-  mission = mission_of([sun], west, [east])
-  expect plan_turn(mission, [], mission.stops()[0], mission.targets[0]) fails :checks_disagree(
-    "start",
-    "T1",
-  )
+  expect plan(mission_of([sun], west, [east])) fails :checks_disagree("start", "T1")
 }
 
 fn only_turn(cones: [Cone], from: Direction, to: Direction) -> Turn {
@@ -77,9 +74,16 @@ test "the old detour is kept if the waypoints do no better" {
 }
 
 test "the old detour is kept if the search finds nothing" {
-  mission = mission_of([sun], west, [east])
-  turn = plan_turn(mission, [], mission.stops()[0], mission.targets[0])
-  expect turn.route == Route(west, [mission.safe], east)
+  // The only way is a slit that's too thin for waypoints. The safe direction is in line with it.
+  slit = at(55.0, 20.0)
+  belt = [
+    Cone { ..sun, axis: moved(slit, 97.0, 45.0), half_angle: 44.99999 },
+    Cone { ..sun, axis: moved(slit, 277.0, 45.0), half_angle: 44.99999 },
+    Cone { ..sun, axis: moved(slit, 0.0, 180.0), half_angle: 100.0 },
+  ]
+  (from, safe, to) = (moved(slit, 7.0, 40.0), moved(slit, 187.0, 20.0), moved(slit, 172.0, 60.0))
+  expect routing.propose(belt, from, to) is none
+  expect plan(Mission { ..mission_of(belt, from, [to]), safe })[0].route == Route(from, [safe], to)
 }
 
 test "a turn is found when the safe direction is forbidden" {

@@ -23,7 +23,8 @@ const compass_points = [
 
 // Returns waypoints that are outside all the cones.
 pub fn around(cones: [Cone], stops: [Direction]) -> List<Direction> {
-  var points: List<Direction> = copy compass_points[..]
+  var points = stops.flat_map(stop => exits(cones, stop))
+  points.extend(compass_points)
   stop_vectors = stops.map(stop => stop.vector())
   for cone in cones {
     points.append(polygon(Circle.around(cone), cones, stop_vectors))
@@ -64,7 +65,7 @@ const longest_exit = 5.0
 
 // Returns waypoints that lead away from a stop that's near an edge. Such a stop can be inside the
 // polygons, where the cones hide most of their corners from it, or in a notch, all of them.
-pub fn exits(cones: [Cone], stop: Direction) -> List<Direction> {
+fn exits(cones: [Cone], stop: Direction) -> List<Direction> {
   near = cones.filter(cone => cone.gap_to(stop) < near_edge).sorted_by(cone => cone.gap_to(stop))
   origin = stop.vector()
   outwards = near.filter_map(cone => origin.cross(origin.cross(cone.axis.vector())).normalize())
@@ -77,7 +78,6 @@ pub fn exits(cones: [Cone], stop: Direction) -> List<Direction> {
     points.append(exit_along(midway, origin, near))
   }
 
-  points.retain(point => not cones.any(cone => clearance.is_inside(point, cone)))
   points
 }
 

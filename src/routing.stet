@@ -1,0 +1,41 @@
+// Proposes a route for one turn.
+//
+// The search's work grows with the cube of the number of cones, and most cones are nowhere near a
+// given turn. So this begins with no obstacles, and adds cones until a route misses all the rest.
+// More cones could only make that route longer, and can't open a way where there was none.
+import ./clearance
+import ./old_module { OldModule }
+import ./route { Route }
+import ./search
+import ./sky { Arc, Cone, Direction }
+import ./waypoints
+
+pub fn propose(cones: [Cone], from: Direction, to: Direction) -> Route? {
+  claim if result is some(route) { route.joins(from, to) }
+
+  var route = Route(from, [], to), obstacles = List<Cone>(), others = copy cones
+  while OldModule.check_arcs(cones, route.arcs()).has(false) {
+    obstacles.append(take_likeliest(edit others, route.arcs(), 1 + obstacles.size / 4))
+    route = try search.shortest(obstacles, waypoints.around(obstacles, [from, to]), from, to)
+    if others.is_empty() { break }
+  }
+
+  route
+}
+
+// Removes and returns the cones that the next route is likeliest to meet. Those are the nearest to
+// this route, including all that it enters, and the widest, which may wall its target off.
+//
+// `quota` grows with the obstacles. That keeps the searches few, even where every cone matters.
+fn take_likeliest(edit cones: List<Cone>, arcs: [Arc], quota: Int) -> List<Cone> {
+  entered = cones.count(cone => least_gap(arcs, cone) <= 0.0)
+  cones.sort_by(cone => -least_gap(arcs, cone))
+  nearest = cones.split_off(max(cones.size - max(entered, quota), 0))
+
+  cones.sort_by(cone => cone.half_angle)
+  nearest + cones.split_off(max(cones.size - quota, 0))
+}
+
+fn least_gap(arcs: [Arc], cone: Cone) -> F64 {
+  arcs.map(arc => clearance.between(arc, cone)).min() else panic("a route has at least one arc")
+}
