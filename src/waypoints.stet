@@ -12,7 +12,8 @@ const places = 4
 const standoff = 0.001
 
 const coarse_corners = 36
-const most_splits = 4  // After this many, a corner juts out by less than the standoff.
+const most_splits = 4      // After this many, a corner juts out by less than the standoff.
+const polygon_reach = 0.2  // No corner is this far from its cone's edge.
 
 // These give a turn between opposite directions a way round, even if there's no cone.
 const compass_points = [
@@ -25,13 +26,20 @@ const compass_points = [
 pub fn around(cones: [Cone], stops: [Direction]) -> List<Direction> {
   var points = stops.flat_map(stop => exits(cones, stop))
   points.extend(compass_points)
+  points.retain(point => is_outside(point, cones))
+
   stop_vectors = stops.map(stop => stop.vector())
   for cone in cones {
-    points.append(polygon(Circle.around(cone), cones, stop_vectors))
+    neighbors = cones.filter(other => other.gap_to(cone.axis) < cone.half_angle + polygon_reach)
+    corners = polygon(Circle.around(cone), neighbors, stop_vectors)
+    points.append(corners.filter(corner => is_outside(corner, neighbors)))
   }
 
-  points.retain(point => not cones.any(cone => clearance.is_inside(point, cone)))
   points
+}
+
+fn is_outside(point: Direction, cones: [Cone]) -> Bool {
+  not cones.any(cone => clearance.is_inside(point, cone))
 }
 
 fn polygon(circle: Circle, cones: [Cone], stops: [Vector]) -> List<Direction> {
