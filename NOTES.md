@@ -9,6 +9,10 @@ SPEC.md is a short brief, so these were decided without the team.
   half-angle has to include the satellite's pointing error.
 - **Does one bad target spoil the mission?** Yes. Skipping it would change the requested order, so
   the whole mission is refused.
+- **Should the camera thread a gap or a notch that's only thousandths of a degree wide?** No. Such a
+  turn may go the long way round, or be refused as having no clear route, though a way exists. The
+  limits are under "Other rules". Following such a notch would take dozens of waypoints with more
+  than four places, as near as 0.0000001 degrees to an edge.
 - **Where is the old module?** None was supplied, so legacy/ was written from the brief. It checks
   both arcs of its detour, and has no turn to offer if either is blocked.
 
@@ -29,7 +33,8 @@ SPEC.md is a short brief, so these were decided without the team.
 - Waypoints have four decimal places, and routes through them pass about 0.001 degrees from a cone's
   edge. So a gap under 0.01 degrees may be missed, and the turn then goes round or is refused.
 - A stop at an edge, or in the notch where two cones meet, has a way out. But if one of the two is
-  wider than 90 degrees and they overlap by under 0.001, the notch may be too thin for waypoints.
+  wider than 90 degrees and the stop is within 0.002 degrees of both, the notch may be too thin for
+  waypoints, and the turn is then refused.
 - No arc is longer than 179.9 degrees, since no single arc joins opposite directions. A longer turn
   has a waypoint. Measuring an arc allows 0.000000001 degrees for rounding.
 - The start, the targets and the safe direction are printed with all their digits, and never rounded.

@@ -97,13 +97,19 @@ test "a turn between stops at the very edge of a cone is found, and is short" (s
 }
 
 // Returns a stop just outside both cones, at one of the two places where their edges cross. It's
-// none if they cross too shallowly for the distances that were drawn.
-fn stop_in_notch(edit rng: random.Rng, first: Cone, second: Cone) -> Direction? {
+// none if they cross too shallowly for the distances that were drawn. It's at least `room` from the
+// second cone.
+fn stop_in_notch(
+  edit rng: random.Rng,
+  first: Cone,
+  second: Cone,
+  room: F64 = closest,
+) -> Direction? {
   (a, b) = (first.axis.vector(), second.axis.vector())
   across = try a.cross(b).normalize()
   toward = across.cross(a)
   x = (first.half_angle + any_scale(edit rng, closest, 0.1)).to_radians().cos()
-  along_b = (second.half_angle + any_scale(edit rng, closest, 0.1)).to_radians().cos()
+  along_b = (second.half_angle + any_scale(edit rng, room, 0.1)).to_radians().cos()
   y = (along_b - x * a.dot(b)) / toward.dot(b)
   if x.hypot(y) > 1.0 { return none }
 
@@ -160,6 +166,33 @@ test "a stop in a curved notch that's too thin for waypoints is refused" {
   earth = cone(120.28400032757165, 1.4342173601184411, 109.64653972081928)
   from = at(230.2347800652288, -14.769056932780611)
   mission = mission_of([sun, earth], from, [at(234.56395781406997, -34.68888993341225)])
+  expect planner.plan(mission) fails :no_route("start", "T1")
+}
+
+// Returns a cone that's wider than a hemisphere, and one that leaves only a crescent of the rest.
+fn crescent(edit rng: random.Rng, width: F64, overlap: F64) -> (Cone, Cone) {
+  earth_angle = 91.0 + 79.0 * rng.float()
+  sun = cone_anywhere(edit rng, 180.0 - earth_angle - (width - overlap) / 2.0)
+  axis = moved(sun.axis, 360.0 * rng.float(), sun.half_angle + earth_angle - overlap)
+  (sun, Cone { name: "Earth", axis, half_angle: earth_angle })
+}
+
+test "a stop in a crescent's tip has a short way out, if it's 0.002 degrees from either edge" (
+  seed: u64,
+) {
+  var rng = random.new(seed)
+  (width, overlap) = (any_scale(edit rng, 0.1, 10.0), any_scale(edit rng, 1e-6, 1.0))
+  (sun, earth) = crescent(edit rng, width, overlap)
+  (first, second) = if rng.below(2) == 0 { (sun, earth) } else { (earth, sun) }
+  from = stop_in_notch(edit rng, first, second, room: 0.002) else return
+  expect_short([sun, earth], from, stop_beside(edit rng, [sun, earth], 0.01))
+}
+
+test "a stop deep in a crescent's tip is refused, though the cones overlap by over 0.001 degrees" {
+  sun = cone(333.0973360332126, -14.06870983048545, 18.873589188689213)
+  earth = cone(152.6308223814943, 13.047429341841944, 160.0099769785911)
+  from = at(342.76493351799496, -30.71784741784066)
+  mission = mission_of([sun, earth], from, [at(317.34140745652235, -26.354494081699627)])
   expect planner.plan(mission) fails :no_route("start", "T1")
 }
 
