@@ -77,6 +77,9 @@ fn main() -> u8 {
   claim never uses Stdout except [print_plan, cli.read, cli.report]
   claim if print_plan failed _ { result != 0 }
 
+  // Apart from --help, exit code 0 means that a plan was printed.
+  claim if result == 0 { print_plan returned _ or cli.read failed _ }
+
   options = cli.read<Options>("sunturn") catch e { return cli.report(e) }
   print_plan(read_mission(options.mission)) catch failure {
     return io.report(failure.outcome.exit_code, "sunturn: {system.unquoted_line(failure.message)}")
