@@ -103,7 +103,7 @@ fn exit_along(heading: Vector, origin: Vector, cones: [Cone]) -> List<Direction>
 }
 
 fn most_opposed(headings: [Vector], other: Vector) -> Vector {
-  headings.min_by(heading => heading.dot(other)) else other
+  headings.min_by(heading => heading.dot(other)) else panic("there is a near cone")
 }
 
 // A circle just outside a cone's edge. Bearings round it go from north to east.
