@@ -3,8 +3,8 @@
 ## Open questions
 SPEC.md is a short brief, so these were decided without the team.
 
-- **Does the satellite have to stop at a waypoint?** Times assume one steady turning rate, with no
-  time for speeding up, settling or taking a picture.
+- **May an optional field be `null`?** No, that's bad input. Taking it as missing could lose a
+  deadline or the acceleration without a word.
 - **Is a cone's edge forbidden?** Yes. Routes otherwise pass very close to the edge, so a cone's
   half-angle has to include the satellite's pointing error.
 - **Does one bad target spoil the mission?** Yes. Skipping it would change the requested order, so
@@ -21,9 +21,11 @@ SPEC.md is a short brief, so these were decided without the team.
 2. My targets are all visited, in exactly the order that I gave, and each turn starts where the
    last one ended.
 3. If a target is inside a cone, I get a refusal that names it, and no plan.
-4. No turn is longer than a valid turn of the old module, and if the old module had a way, I'm never
-   told that there's none.
+4. No turn is slower or longer than a valid turn of the old module, and if the old module had a way,
+   I'm never told that there's none.
 5. The directions that are printed are the very ones that were checked.
+6. The printed timetable can be flown. Every arc gets its full time, and every observation comes
+   after settling, lasts in full, lies within its window and ends before the camera moves on.
 
 ## Other rules
 - A cone's half-angle is above 0 and below 180 degrees, and the rate is at least 0.000001 degrees a
@@ -42,3 +44,10 @@ SPEC.md is a short brief, so these were decided without the team.
 - If the old turn is no longer than the searched one, the plan uses the old turn.
 - The old total and the saving leave out the turns that the old module can't make.
 - A mission with no targets has an empty plan, unless its start is inside a cone.
+- With an acceleration, a turn is never slower than the route that it would take without one, flown
+  with its stops. Among up to five cones, it takes at most 2% more time than any allowed route that
+  has two waypoints or fewer and keeps 0.01 degrees from every edge. A route that's longer than a
+  valid old turn isn't allowed, however quick it is.
+- An acceleration doesn't change which turns get "no clear route".
+- A missed deadline is only reported if the mission has no other refusal, even at a later target.
+- Times are rounded only for printing, so two printed times may be 0.01 s closer than the true ones.
