@@ -7,6 +7,7 @@ import system
 import ./mission { Mission }
 import ./planner { Refusal }
 import ./report
+import ./timetable
 
 // Finds short turns for a satellite's camera around forbidden cones.
 data Options {
@@ -51,7 +52,8 @@ fn print_plan(mission: Mission) {
   // All that's ever printed is the report of a plan that was accepted for this mission.
   claim before io.write_stdout(output) {
     any planner.plan(planned) returned turns {
-      identical(planned, mission) and output == report.text(mission, turns).bytes
+      identical(planned, mission)
+        and output == report.text(mission, turns, timetable.schedule(mission, turns)).bytes
     }
   }
 
@@ -62,7 +64,8 @@ fn print_plan(mission: Mission) {
   claim if succeeds { io.write_stdout returned _ }
 
   turns = planner.plan(mission) catch refusal { fail explain(refusal) }
-  io.write_stdout(report.text(mission, turns)) catch e {
+  slots = timetable.schedule(mission, turns)
+  io.write_stdout(report.text(mission, turns, slots)) catch e {
     fail Failure { outcome: :lost_output, message: "the output is incomplete: {e}" }
   }
 }

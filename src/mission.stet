@@ -1,24 +1,27 @@
 // What the team asks for, as it's read from a JSON file.
 import json { Json }
+import ./motion { Acceleration, Motion, Rate }
 import ./sky { Cone, Direction, Name }
-
-// Degrees per second. The lower limit keeps every time finite.
-pub type Rate = F64 where it >= 1e-6 and it.is_finite(), "must be finite and at least 0.000001"
 
 pub data Target { name: Name, direction: Direction }
 
 // `cones` has no default, so that leaving it out can't make the Sun safe to look at.
 pub data Mission {
   degrees_per_second: Rate,
+  degrees_per_second_squared: Acceleration? = none,
   cones: List<Cone>,
   safe: Direction,
   start: Direction,
   targets: List<Target>,
 }
 
-pub Mission is Json
+pub Mission is Json { null_is_none = false }
 
 pub fn Mission.parse(text: [u8]) -> Mission { json.decode_strict<Mission>(text) }
+
+pub fn Mission.motion(self) -> Motion {
+  Motion { rate: @degrees_per_second, acceleration: @degrees_per_second_squared }
+}
 
 // Returns where the camera is before it turns to a target.
 pub spec fn Mission.stop_before(self, index: Int) -> Target {

@@ -46,3 +46,9 @@ test "cones can't be lost to a misspelling, a null or a second list" {
   replacement = each("", `"cone": [],`, `"cones": null,`, cones + `"cones": [],`)
   expect Mission.parse(sample.replace(cones, replacement)) fails json.Error { .. }
 }
+
+test "an acceleration that's out of range is named" {
+  value = each("0", "-1", "0.0000009", `"Infinity"`, `"NaN"`)
+  expect complaint("0.5", `0.5, "degrees_per_second_squared": ` + value)
+    == `"degrees_per_second_squared": must be finite and at least 0.000001`
+}

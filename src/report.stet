@@ -1,10 +1,13 @@
 // Writes a plan as text for the team to read.
 import unicode
 import ./clearance
-import ./mission { Mission, Rate }
+import ./instant { Instant }
+import ./mission { Mission }
+import ./motion { Motion }
 import ./planner { Turn }
 import ./route { Route }
 import ./sky { Cone }
+import ./timetable { Slot }
 
 // Below its heading, a table has a row for each point of the turn's route, which reads back as that
 // very point. The first and last rows are labeled with the turn's stops.
@@ -19,7 +22,7 @@ spec fn lists(rows: [List<Text>], turn: Turn) -> Bool {
   }
 }
 
-pub fn text(mission: Mission, turns: [Turn]) -> Text {
+pub fn text(mission: Mission, turns: [Turn], slots: [Slot]) -> Text {
   // One table is laid out for each turn, in order, and each of them is in the text.
   claim before unicode.format_table(rows, _) {
     turns.get(unicode.format_table.calls.size) is some(turn) and lists(rows, turn)
@@ -28,22 +31,21 @@ pub fn text(mission: Mission, turns: [Turn]) -> Text {
   claim unicode.format_table.calls.size == turns.size
   claim every unicode.format_table returned laid_out { result.contains(laid_out) }
 
-  var output = "", turned = 0.0
+  var output = ""
   for index, turn in turns {
     invariant unicode.format_table.calls.size == index
     invariant every unicode.format_table returned laid_out { output.contains(laid_out) }
 
     heading = "Turn {index + 1}: {turn.from} to {turn.to}\n"
-    directions = pointings(turn, turned, mission.degrees_per_second)
-    summary = comparison(turn, mission.degrees_per_second)
+    directions = pointings(turn, slots[index].rows)
+    summary = comparison(turn, mission.motion())
       + "Clearance: {least_clearance(turn.route, mission.cones)}\n\n"
     section = "{heading}{directions}{summary}"
     proof contains_middle(heading.bytes, directions.bytes, summary.bytes)
     output.add(section)
-    turned += turn.route.angle()
   }
 
-  ending = totals(turns, mission.degrees_per_second)
+  ending = totals(turns, mission.motion())
   output + ending
 }
 
@@ -51,18 +53,16 @@ proof fn contains_middle(head: [u8], middle: [u8], tail: [u8]) {
   claim (head + middle + tail).contains(middle)
 }
 
-// Times count from the start of the mission, so this needs the angle of the earlier turns.
-fn pointings(turn: Turn, turned_before: F64, rate: Rate) -> Text {
+fn pointings(turn: Turn, times: [Instant]) -> Text {
   claim before unicode.format_table(cells, _) { lists(cells, turn) }
   claim unicode.format_table.calls.size == 1
   claim every unicode.format_table returned laid_out { result == laid_out }
 
-  var rows: List<List<Text>> = [["", "time (s)", "RA (deg)", "Dec (deg)"]], turned = turned_before
+  var rows: List<List<Text>> = [["", "time (s)", "RA (deg)", "Dec (deg)"]]
   points = turn.route.points
   for i, point in points {
-    if i > 0 { turned += points[i - 1].angle_to(point) }
     label: Str = if i == 0 { turn.from } else if i == points.size - 1 { turn.to } else { "(via)" }
-    rows.push(["", (turned / rate).to_fixed(2), exact(point.ra), exact(point.dec), label])
+    rows.push(["", times[i].seconds().to_fixed(2), exact(point.ra), exact(point.dec), label])
   }
 
   unicode.format_table(rows, [:left, :right, :right, :right])
@@ -80,18 +80,36 @@ fn exact(degrees: F64) -> Text {
   long
 }
 
-fn comparison(turn: Turn, rate: Rate) -> Text {
+fn comparison(turn: Turn, motion: Motion) -> Text {
   old_turn = match turn.old_route {
-    some(route) if route.points.size == 2 => "{effort(route.angle(), rate)}, direct"
-    some(route) => "{effort(route.angle(), rate)}, through the safe direction"
+    some(route) if route.points.size == 2 => "{Effort.of(route, motion).text(motion)}, direct"
+    some(route) => "{Effort.of(route, motion).text(motion)}, through the safe direction"
     none => "blocked"
   }
 
-  "New turn:  {effort(turn.route.angle(), rate)}\nOld turn:  {old_turn}\n"
+  "New turn:  {Effort.of(turn.route, motion).text(motion)}\nOld turn:  {old_turn}\n"
 }
 
-fn effort(angle: F64, rate: Rate) -> Text {
-  "{angle.to_fixed(2)} deg in {(angle / rate).to_fixed(2)} s"
+// An amount of turning.
+data Effort { angle: F64 = 0.0, seconds: F64 = 0.0 }
+
+fn Effort.of(route: Route, motion: Motion) -> Effort {
+  Effort { angle: route.angle(), seconds: motion.route_seconds(route) }
+}
+
+fn Effort.add(edit self, other: Effort) {
+  @angle += other.angle
+  @seconds += other.seconds
+}
+
+fn Effort.minus(self, other: Effort) -> Effort {
+  Effort { angle: @angle - other.angle, seconds: @seconds - other.seconds }
+}
+
+fn Effort.text(self, motion: Motion) -> Text {
+  // At a steady rate, a total is divided once, as the rows' times are.
+  seconds = if motion.acceleration is none { @angle / motion.rate } else { @seconds }
+  "{@angle.to_fixed(2)} deg in {seconds.to_fixed(2)} s"
 }
 
 fn least_clearance(route: Route, cones: [Cone]) -> Text {
@@ -103,13 +121,15 @@ fn least_clearance(route: Route, cones: [Cone]) -> Text {
 }
 
 // The saving only counts the turns that the old module can make too.
-fn totals(turns: [Turn], rate: Rate) -> Text {
-  var new_angle = 0.0, old_angle = 0.0, saved = 0.0
+fn totals(turns: [Turn], motion: Motion) -> Text {
+  var new_total = Effort {}, old_total = Effort {}, saved = Effort {}
   for turn in turns {
-    new_angle += turn.route.angle()
+    new_turn = Effort.of(turn.route, motion)
+    new_total.add(new_turn)
     if turn.old_route is some(route) {
-      old_angle += route.angle()
-      saved += route.angle() - turn.route.angle()
+      old_turn = Effort.of(route, motion)
+      old_total.add(old_turn)
+      saved.add(old_turn.minus(new_turn))
     }
   }
 
@@ -121,9 +141,9 @@ fn totals(turns: [Turn], rate: Rate) -> Text {
   }
 
   """
-    New total: {effort(new_angle, rate)}
-    Old total: {effort(old_angle, rate)}{left_out}
-    Saved:     {effort(saved, rate)}{left_out}
+    New total: {new_total.text(motion)}
+    Old total: {old_total.text(motion)}{left_out}
+    Saved:     {saved.text(motion)}{left_out}
 
     """
 }

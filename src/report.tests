@@ -14,7 +14,10 @@ test "a printed direction reads back as the same one" (direction: Direction) {
 }
 
 test "a table reads back as its route once it's laid out" (route: Route) {
-  lines = pointings(Turn { from: "start", to: "T1", route, old_route: none }, 0.0, 1e-6).lines()
+  turn = Turn { from: "start", to: "T1", route, old_route: none }
+  var mission = mission_of([], route.points[0], route.points.last_items(1))
+  mission.degrees_per_second = 1e-6
+  lines = pointings(turn, timetable.schedule(mission, [turn])[0].rows).lines()
   expect lines.size == route.points.size + 1
   for i, point in route.points {
     cells = lines[i + 1].words().list()
@@ -42,7 +45,8 @@ test "times run on from turn to turn, and a blocked old turn isn't compared" {
     },
     Turn { from: "T1", to: "T2", route: Route(b, [at(40.0, 10.0)], c), old_route: none },
   ]
-  expect text(mission_of([cone(90.0, 0.0, 30.0)], a, [b, c]), turns) == """
+  mission = mission_of([cone(90.0, 0.0, 30.0)], a, [b, c])
+  expect text(mission, turns, timetable.schedule(mission, turns)) == """
     Turn 1: start to T1
       time (s)  RA (deg)  Dec (deg)
           0.00    0.0000     0.0000  start
@@ -63,6 +67,33 @@ test "times run on from turn to turn, and a blocked old turn isn't compared" {
     New total: 70.00 deg in 35.00 s
     Old total: 180.00 deg in 90.00 s, without 1 blocked turn
     Saved:     140.00 deg in 70.00 s, without 1 blocked turn
+
+    """
+}
+
+test "with an acceleration, the new turn and the old one stop at each waypoint" {
+  (a, b) = (at(0.0, 0.0), at(40.0, 0.0))
+  (route, old_route) = (Route(a, [at(8.0, 0.0)], b), Route(a, [at(0.0, 90.0)], b))
+  turns = [Turn { from: "start", to: "T1", route, old_route }]
+  mission = Mission {
+    ..mission_of([], a, [b]),
+    degrees_per_second: 1.0,
+    degrees_per_second_squared: 0.02,
+  }
+
+  expect text(mission, turns, timetable.schedule(mission, turns)) == """
+    Turn 1: start to T1
+      time (s)  RA (deg)  Dec (deg)
+          0.00    0.0000     0.0000  start
+         40.00    8.0000     0.0000  (via)
+        120.00   40.0000     0.0000  T1
+    New turn:  40.00 deg in 120.00 s
+    Old turn:  180.00 deg in 280.00 s, through the safe direction
+    Clearance: there are no cones
+
+    New total: 40.00 deg in 120.00 s
+    Old total: 180.00 deg in 280.00 s
+    Saved:     140.00 deg in 160.00 s
 
     """
 }

@@ -37,5 +37,10 @@ pub fn Direction.angle_to(self, other: Direction) -> F64 {
   angle_between(@vector(), other.vector())
 }
 
+// Right ascensions of 0 and 360 are the same, and at a pole they all are.
+pub fn Direction.is_same_as(self, other: Direction) -> Bool {
+  @dec == other.dec and (@dec.abs() == 90.0 or @ra.floor_mod(360.0) == other.ra.floor_mod(360.0))
+}
+
 // Returns how far a direction is from the cone's edge, which is negative if it's inside.
 pub fn Cone.gap_to(self, direction: Direction) -> F64 { direction.angle_to(@axis) - @half_angle }
