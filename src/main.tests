@@ -69,3 +69,223 @@ test "a fault in the C module has an exit code of its own" {
   expect failure.message
     == "the C module passed an arc from start to T1 that failed the independent check"
 }
+
+fn expect_result(input: Str, expected: CommandResult) {
+  with_tool(() => { expect run_command("", input: input) == expected })
+}
+
+test "short and long arcs are timed from rest to rest" with scenarios {
+  input = """
+    \{
+      "degrees_per_second": 1,
+      "degrees_per_second_squared": 0.02,
+      "cones": [
+        \{"name": "Sun", "axis": \{"ra": 270, "dec": 0}, "half_angle": 45}
+      ],
+      "safe": \{"ra": 0, "dec": 90},
+      "start": \{"ra": 0, "dec": 0},
+      "targets": [
+        \{"name": "Short", "direction": \{"ra": 8, "dec": 0}},
+        \{"name": "Even", "direction": \{"ra": 58, "dec": 0}},
+        \{"name": "Long", "direction": \{"ra": 148, "dec": 0}}
+      ]
+    }
+    """
+  stdout = """
+    Turn 1: start to Short
+      time (s)  RA (deg)  Dec (deg)
+          0.00    0.0000     0.0000  start
+         40.00    8.0000     0.0000  Short
+    New turn:  8.00 deg in 40.00 s
+    Old turn:  8.00 deg in 40.00 s, direct
+    Clearance: 45.0000 deg from the edge of Sun
+    Observe:   from 40.00 s to 40.00 s
+
+    Turn 2: Short to Even
+      time (s)  RA (deg)  Dec (deg)
+         40.00    8.0000     0.0000  Short
+        140.00   58.0000     0.0000  Even
+    New turn:  50.00 deg in 100.00 s
+    Old turn:  50.00 deg in 100.00 s, direct
+    Clearance: 53.0000 deg from the edge of Sun
+    Observe:   from 140.00 s to 140.00 s
+
+    Turn 3: Even to Long
+      time (s)  RA (deg)  Dec (deg)
+        140.00   58.0000     0.0000  Even
+        280.00  148.0000     0.0000  Long
+    New turn:  90.00 deg in 140.00 s
+    Old turn:  90.00 deg in 140.00 s, direct
+    Clearance: 77.0000 deg from the edge of Sun
+    Observe:   from 280.00 s to 280.00 s
+
+    New total: 148.00 deg in 280.00 s
+    Old total: 148.00 deg in 280.00 s
+    Saved:     0.00 deg in 0.00 s
+    Finished:  280.00 s
+
+    """
+  expect_result(input, CommandResult { stdout })
+}
+
+test "a timetable has settling, waiting and observations" with scenarios {
+  input = """
+    \{
+      "degrees_per_second": 0.5,
+      "degrees_per_second_squared": 0.01,
+      "settle_seconds": 15,
+      "cones": [
+        \{"name": "Sun", "axis": \{"ra": 288.4, "dec": -22.4}, "half_angle": 45},
+        \{"name": "Moon", "axis": \{"ra": 250.0, "dec": -26.0}, "half_angle": 15},
+        \{"name": "Earth", "axis": \{"ra": 100.0, "dec": -35.0}, "half_angle": 68}
+      ],
+      "safe": \{"ra": 0, "dec": 90},
+      "start": \{"ra": 213.9153, "dec": 19.1824},
+      "targets": [
+        \{"name": "Spica", "direction": \{"ra": 201.2983, "dec": -11.1613},
+          "observe_seconds": 60, "not_before": 100},
+        \{"name": "Regulus", "direction": \{"ra": 152.093, "dec": 11.9672},
+          "observe_seconds": 120, "not_before": 600, "finish_by": 900},
+        \{"name": "Regulus", "direction": \{"ra": 152.093, "dec": 11.9672},
+          "observe_seconds": 30.5}
+      ]
+    }
+    """
+  stdout = """
+    Turn 1: start to Spica
+      time (s)  RA (deg)  Dec (deg)
+          0.00  213.9153    19.1824  start
+        115.59  201.2983   -11.1613  Spica
+    New turn:  32.79 deg in 115.59 s
+    Old turn:  32.79 deg in 115.59 s, direct
+    Clearance: 24.6608 deg from the edge of Earth
+    Observe:   from 130.59 s to 190.59 s
+
+    Turn 2: Spica to Regulus
+      time (s)  RA (deg)  Dec (deg)
+        190.59  201.2983   -11.1613  Spica
+        348.71  152.0930    11.9672  Regulus
+    New turn:  54.06 deg in 158.12 s
+    Old turn:  54.06 deg in 158.12 s, direct
+    Clearance: 0.0744 deg from the edge of Earth
+    Observe:   from 600.00 s to 720.00 s
+
+    Turn 3: Regulus to Regulus
+      time (s)  RA (deg)  Dec (deg)
+        720.00  152.0930    11.9672  Regulus
+        720.00  152.0930    11.9672  Regulus
+    New turn:  0.00 deg in 0.00 s
+    Old turn:  0.00 deg in 0.00 s, direct
+    Clearance: 0.0744 deg from the edge of Earth
+    Observe:   from 735.00 s to 765.50 s
+
+    New total: 86.85 deg in 273.71 s
+    Old total: 86.85 deg in 273.71 s
+    Saved:     0.00 deg in 0.00 s
+    Finished:  765.50 s
+
+    """
+  expect_result(input, CommandResult { stdout })
+}
+
+test "an observation may end a hair after its deadline" with scenarios {
+  input = """
+    \{
+      "degrees_per_second": 0.5,
+      "cones": [],
+      "safe": \{"ra": 0, "dec": 90},
+      "start": \{"ra": 0, "dec": 0},
+      "targets": [
+        \{"name": "A", "direction": \{"ra": 30, "dec": 0}, "observe_seconds": 0.1},
+        \{"name": "B", "direction": \{"ra": 30, "dec": 20},
+          "observe_seconds": 0.2, "finish_by": 100.2999995}
+      ]
+    }
+    """
+  stdout = """
+    Turn 1: start to A
+      time (s)  RA (deg)  Dec (deg)
+          0.00    0.0000     0.0000  start
+         60.00   30.0000     0.0000  A
+    New turn:  30.00 deg in 60.00 s
+    Old turn:  30.00 deg in 60.00 s, direct
+    Clearance: there are no cones
+    Observe:   from 60.00 s to 60.10 s
+
+    Turn 2: A to B
+      time (s)  RA (deg)  Dec (deg)
+         60.10   30.0000     0.0000  A
+        100.10   30.0000    20.0000  B
+    New turn:  20.00 deg in 40.00 s
+    Old turn:  20.00 deg in 40.00 s, direct
+    Clearance: there are no cones
+    Observe:   from 100.10 s to 100.30 s
+
+    New total: 50.00 deg in 100.00 s
+    Old total: 50.00 deg in 100.00 s
+    Saved:     0.00 deg in 0.00 s
+    Finished:  100.30 s
+
+    """
+  expect_result(input, CommandResult { stdout })
+}
+
+test "a timetable with no targets finishes at once" with scenarios {
+  input = """
+    \{
+      "degrees_per_second": 1,
+      "settle_seconds": 0,
+      "cones": [
+        \{"name": "Sun", "axis": \{"ra": 270, "dec": 0}, "half_angle": 45}
+      ],
+      "safe": \{"ra": 0, "dec": 90},
+      "start": \{"ra": 0, "dec": 0},
+      "targets": []
+    }
+    """
+  stdout = """
+    New total: 0.00 deg in 0.00 s
+    Old total: 0.00 deg in 0.00 s
+    Saved:     0.00 deg in 0.00 s
+    Finished:  0.00 s
+
+    """
+  expect_result(input, CommandResult { stdout })
+}
+
+test "an acceleration of 0 is bad input" with scenarios {
+  input = """
+    \{
+      "degrees_per_second": 1,
+      "degrees_per_second_squared": 0,
+      "cones": [
+        \{"name": "Sun", "axis": \{"ra": 270, "dec": 0}, "half_angle": 45}
+      ],
+      "safe": \{"ra": 0, "dec": 90},
+      "start": \{"ra": 0, "dec": 0},
+      "targets": [
+        \{"name": "A", "direction": \{"ra": 8, "dec": 0}}
+      ]
+    }
+    """
+  stderr = "sunturn: \"degrees_per_second_squared\": must be finite and at least 0.000001\n"
+  expect_result(input, CommandResult { exit_code: 2, stderr })
+}
+
+test "a negative time is bad input" with scenarios {
+  input = """
+    \{
+      "degrees_per_second": 1,
+      "cones": [
+        \{"name": "Sun", "axis": \{"ra": 270, "dec": 0}, "half_angle": 45}
+      ],
+      "safe": \{"ra": 0, "dec": 90},
+      "start": \{"ra": 0, "dec": 0},
+      "targets": [
+        \{"name": "A", "direction": \{"ra": 8, "dec": 0}, "observe_seconds": -1}
+      ]
+    }
+    """
+  stderr = "sunturn: \"targets[0].observe_seconds\": must be from 0 to 1,000,000,000\n"
+  expect_result(input, CommandResult { exit_code: 2, stderr })
+}

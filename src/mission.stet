@@ -3,12 +3,24 @@ import json { Json }
 import ./motion { Acceleration, Motion, Rate }
 import ./sky { Cone, Direction, Name }
 
-pub data Target { name: Name, direction: Direction }
+pub type GivenSeconds = F64 where 0.0 <= it <= 1e9, "must be from 0 to 1,000,000,000"
+
+// `not_before` and `finish_by` count from the mission's start.
+pub data Target {
+  name: Name,
+  direction: Direction,
+  observe_seconds: GivenSeconds? = none,
+  not_before: GivenSeconds? = none,
+  finish_by: GivenSeconds? = none,
+}
+
+pub Target is Json { null_is_none = false }
 
 // `cones` has no default, so that leaving it out can't make the Sun safe to look at.
 pub data Mission {
   degrees_per_second: Rate,
   degrees_per_second_squared: Acceleration? = none,
+  settle_seconds: GivenSeconds? = none,
   cones: List<Cone>,
   safe: Direction,
   start: Direction,
@@ -21,6 +33,15 @@ pub fn Mission.parse(text: [u8]) -> Mission { json.decode_strict<Mission>(text) 
 
 pub fn Mission.motion(self) -> Motion {
   Motion { rate: @degrees_per_second, acceleration: @degrees_per_second_squared }
+}
+
+// Whether any of the optional fields was given, even as 0.
+pub fn Mission.asks_for_timetable(self) -> Bool {
+  @degrees_per_second_squared is not none or @settle_seconds is not none or @targets.any(target => {
+    target.observe_seconds is not none
+      or target.not_before is not none
+      or target.finish_by is not none
+  })
 }
 
 // Returns where the camera is before it turns to a target.

@@ -52,3 +52,30 @@ test "an acceleration that's out of range is named" {
   expect complaint("0.5", `0.5, "degrees_per_second_squared": ` + value)
     == `"degrees_per_second_squared": must be finite and at least 0.000001`
 }
+
+// Each optional field, and one of the sample's that it can stand before.
+const optional_fields = [
+  (`"degrees_per_second_squared"`, `"cones"`),
+  (`"settle_seconds"`, `"cones"`),
+  (`"observe_seconds"`, `"direction"`),
+  (`"not_before"`, `"direction"`),
+  (`"finish_by"`, `"direction"`),
+]
+
+test "a time that's out of range is named" {
+  (field, next) = each(optional_fields[1..])
+  value = each("-0.001", "1000000000.001", `"Infinity"`, `"NaN"`)
+  expect complaint(next, "{field}: {value}, {next}")
+    .ends_with("{field[1..]}: must be from 0 to 1,000,000,000")
+}
+
+test "an optional field can't be null" {
+  (field, next) = each(optional_fields)
+  expect complaint(next, "{field}: null, {next}").contains(field[1..])
+}
+
+test "any one time asks for a timetable, even if it's 0" {
+  ((field, next), value) = (each(optional_fields[1..]), each("0", "1000000000"))
+  expect Mission.parse(sample.replace(next, "{field}: {value}, {next}")).asks_for_timetable()
+  expect not Mission.parse(sample).asks_for_timetable()
+}

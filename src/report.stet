@@ -31,6 +31,7 @@ pub fn text(mission: Mission, turns: [Turn], slots: [Slot]) -> Text {
   claim unicode.format_table.calls.size == turns.size
   claim every unicode.format_table returned laid_out { result.contains(laid_out) }
 
+  is_timetable = mission.asks_for_timetable()
   var output = ""
   for index, turn in turns {
     invariant unicode.format_table.calls.size == index
@@ -39,13 +40,14 @@ pub fn text(mission: Mission, turns: [Turn], slots: [Slot]) -> Text {
     heading = "Turn {index + 1}: {turn.from} to {turn.to}\n"
     directions = pointings(turn, slots[index].rows)
     summary = comparison(turn, mission.motion())
-      + "Clearance: {least_clearance(turn.route, mission.cones)}\n\n"
+      + "Clearance: {least_clearance(turn.route, mission.cones)}\n"
+      + if is_timetable { "{observation(slots[index])}\n" } else { "\n" }
     section = "{heading}{directions}{summary}"
     proof contains_middle(heading.bytes, directions.bytes, summary.bytes)
     output.add(section)
   }
 
-  ending = totals(turns, mission.motion())
+  ending = totals(turns, mission.motion()) + if is_timetable { finish(slots) } else { "" }
   output + ending
 }
 
@@ -118,6 +120,14 @@ fn least_clearance(route: Route, cones: [Cone]) -> Text {
   (gap, name) = gaps.min_by(((angle, _)) => angle) else return "there are no cones"
   amount = if gap < 0.0001 { "under 0.0001" } else { gap.to_fixed(4) }
   "{amount} deg from the edge of {name}"
+}
+
+fn observation(slot: Slot) -> Text {
+  "Observe:   from {slot.begin.seconds().to_fixed(2)} s to {slot.end.seconds().to_fixed(2)} s\n"
+}
+
+fn finish(slots: [Slot]) -> Text {
+  "Finished:  {(slots.last()?.end.seconds() else 0.0).to_fixed(2)} s\n"
 }
 
 // The saving only counts the turns that the old module can make too.

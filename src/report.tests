@@ -90,10 +90,12 @@ test "with an acceleration, the new turn and the old one stop at each waypoint" 
     New turn:  40.00 deg in 120.00 s
     Old turn:  180.00 deg in 280.00 s, through the safe direction
     Clearance: there are no cones
+    Observe:   from 120.00 s to 120.00 s
 
     New total: 40.00 deg in 120.00 s
     Old total: 180.00 deg in 280.00 s
     Saved:     140.00 deg in 160.00 s
+    Finished:  120.00 s
 
     """
 }

@@ -1,22 +1,33 @@
 // Says when each part of a plan happens.
 import ./instant { Instant }
-import ./mission { Mission }
+import ./mission { Mission, Target }
 import ./planner { Turn }
 import ./route { Route }
 import ./sky { Arc }
 
-// The times for one target. `rows` has one for each point of the route that leads there.
-pub data Slot { rows: List<Instant> }
+// The times for one target. `rows` has one for each point of the route that leads there, and the
+// observation lasts from `begin` to `end`.
+pub data Slot { rows: List<Instant>, begin: Instant, end: Instant }
 
 pub fn schedule(mission: Mission, turns: [Turn]) -> List<Slot> {
+  require turns.size == mission.targets.size
+
   var slots = List<Slot>(), now = Instant(mission.motion(), 0.0)
-  for turn in turns {
-    rows = fly(turn.route, now)
-    now = rows[rows.size - 1]
-    slots.push(Slot { rows })
+  for i, target in mission.targets {
+    slot = visit(mission, target, turns[i].route, now)
+    now = slot.end
+    slots.push(slot)
   }
 
   slots
+}
+
+fn visit(mission: Mission, target: Target, route: Route, departure: Instant) -> Slot {
+  rows = fly(route, departure)
+  settled = rows[rows.size - 1].after(mission.settle_seconds else 0.0)
+  opening = Instant(mission.motion(), target.not_before else 0.0)
+  begin = if opening.seconds() > settled.seconds() { opening } else { settled }
+  Slot { rows, begin, end: begin.after(target.observe_seconds else 0.0) }
 }
 
 fn fly(route: Route, departure: Instant) -> List<Instant> {
