@@ -7,7 +7,7 @@ import system
 import ./mission { Mission }
 import ./planner { Refusal }
 import ./report
-import ./timetable
+import ./timetable { MissedDeadline }
 
 // Finds short turns for a satellite's camera around forbidden cones.
 data Options {
@@ -48,6 +48,13 @@ fn explain(refusal: Refusal) -> Failure {
   }
 }
 
+fn explain_deadline(missed: MissedDeadline) -> Failure {
+  // The sum turns -0 into 0.
+  (end, deadline) = (missed.end.to_fixed(2), (missed.deadline + 0.0).to_fixed(2))
+  reason = "{missed.target} would finish at {end} s, after its deadline of {deadline} s"
+  Failure { outcome: :refused, message: "refused: {reason}" }
+}
+
 fn print_plan(mission: Mission) {
   // All that's ever printed is the report of a plan that was accepted for this mission.
   claim before io.write_stdout(output) {
@@ -65,6 +72,10 @@ fn print_plan(mission: Mission) {
 
   turns = planner.plan(mission) catch refusal { fail explain(refusal) }
   slots = timetable.schedule(mission, turns)
+  if timetable.first_missed_deadline(mission.targets, slots) is some(missed) {
+    fail explain_deadline(missed)
+  }
+
   io.write_stdout(report.text(mission, turns, slots)) catch e {
     fail Failure { outcome: :lost_output, message: "the output is incomplete: {e}" }
   }

@@ -289,3 +289,61 @@ test "a negative time is bad input" with scenarios {
   stderr = "sunturn: \"targets[0].observe_seconds\": must be from 0 to 1,000,000,000\n"
   expect_result(input, CommandResult { exit_code: 2, stderr })
 }
+
+test "only the first missed deadline is named" with scenarios {
+  input = """
+    \{
+      "degrees_per_second": 1,
+      "degrees_per_second_squared": 0.02,
+      "settle_seconds": 10,
+      "cones": [
+        \{"name": "Sun", "axis": \{"ra": 270, "dec": 0}, "half_angle": 45}
+      ],
+      "safe": \{"ra": 0, "dec": 90},
+      "start": \{"ra": 0, "dec": 0},
+      "targets": [
+        \{"name": "Altair", "direction": \{"ra": 8, "dec": 0},
+          "observe_seconds": 30, "finish_by": 80},
+        \{"name": "Vega", "direction": \{"ra": 58, "dec": 0},
+          "observe_seconds": 60, "finish_by": 240},
+        \{"name": "Deneb", "direction": \{"ra": 60, "dec": 0}, "finish_by": 1}
+      ]
+    }
+    """
+  stderr = "sunturn: refused: Vega would finish at 250.00 s, after its deadline of 240.00 s\n"
+  expect_result(input, CommandResult { exit_code: 1, stderr })
+}
+
+test "a target inside a cone is refused ahead of an earlier missed deadline" with scenarios {
+  input = """
+    \{
+      "degrees_per_second": 1,
+      "cones": [
+        \{"name": "Sun", "axis": \{"ra": 270, "dec": 0}, "half_angle": 45}
+      ],
+      "safe": \{"ra": 0, "dec": 90},
+      "start": \{"ra": 0, "dec": 0},
+      "targets": [
+        \{"name": "Vega", "direction": \{"ra": 58, "dec": 0}, "finish_by": 10},
+        \{"name": "Venus", "direction": \{"ra": 280, "dec": 5}}
+      ]
+    }
+    """
+  stderr = "sunturn: refused: Venus is inside the Sun cone\n"
+  expect_result(input, CommandResult { exit_code: 1, stderr })
+}
+
+test "a turn with no route is refused ahead of an earlier missed deadline" with scenarios {
+  belt = List.filled_by(6, i => cone(60.0 * F64(i), 0.0, 31.0))
+  var mission = mission_of(belt, at(0.0, 50.0), [at(90.0, 50.0), at(0.0, -50.0)])
+  mission.targets[0].finish_by = 0.0
+  stderr = "sunturn: refused: found no clear route from T1 to T2\n"
+  expect_result(json.encode(mission), CommandResult { exit_code: 1, stderr })
+}
+
+test "a deadline of 0 is a deadline" with scenarios {
+  var mission = copy short_hop
+  mission.targets[0].finish_by = each(0.0, -0.0)
+  stderr = "sunturn: refused: T1 would finish at 15.00 s, after its deadline of 0.00 s\n"
+  expect_result(json.encode(mission), CommandResult { exit_code: 1, stderr })
+}

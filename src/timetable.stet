@@ -3,11 +3,16 @@ import ./instant { Instant }
 import ./mission { Mission, Target }
 import ./planner { Turn }
 import ./route { Route }
-import ./sky { Arc }
+import ./sky { Arc, Name }
+
+const deadline_tolerance = 1e-6
 
 // The times for one target. `rows` has one for each point of the route that leads there, and the
 // observation lasts from `begin` to `end`.
 pub data Slot { rows: List<Instant>, begin: Instant, end: Instant }
+
+// An observation that would end too late.
+pub data MissedDeadline { target: Name, end: F64, deadline: F64 }
 
 pub fn schedule(mission: Mission, turns: [Turn]) -> List<Slot> {
   require turns.size == mission.targets.size
@@ -20,6 +25,19 @@ pub fn schedule(mission: Mission, turns: [Turn]) -> List<Slot> {
   }
 
   slots
+}
+
+pub fn first_missed_deadline(targets: [Target], slots: [Slot]) -> MissedDeadline? {
+  require slots.size == targets.size
+
+  for i, target in targets {
+    end = slots[i].end.seconds()
+    if target.finish_by is some(deadline) and end > deadline + deadline_tolerance {
+      return MissedDeadline { target: target.name, end, deadline }
+    }
+  }
+
+  none
 }
 
 fn visit(mission: Mission, target: Target, route: Route, departure: Instant) -> Slot {

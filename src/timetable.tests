@@ -31,3 +31,12 @@ test "an observation waits for settling or for its window, whichever is later" {
   mission.targets[1].observe_seconds = 1.0
   expect outline(mission) == "0 10 [15 15] 15 15 [100 101] 101 121 [126 126]"
 }
+
+test "a deadline is missed only by more than a millionth of a second" {
+  (length, is_late) = each((100.0, false), (100.000001, false), (100.0000011, true))
+  var mission = mission_of([], at(0.0, 0.0), [at(0.0, 0.0)])
+  mission.targets[0].observe_seconds = length
+  mission.targets[0].finish_by = 100.0
+  slots = schedule(mission, planner.plan(mission))
+  expect (first_missed_deadline(mission.targets, slots) is not none) == is_late
+}
