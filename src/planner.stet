@@ -2,10 +2,12 @@
 // has passed the independent check here.
 import ./clearance
 import ./mission { Mission, Target }
+import ./motion { Motion }
 import ./old_module { OldModule, OldTurn }
 import ./route { Route }
 import ./routing
 import ./sky { Cone, Direction, Name }
+import ./thinning
 
 // `old_route` is none if the old module is blocked.
 pub data Turn { from: Name, to: Name, route: Route, old_route: Route? }
@@ -176,7 +178,8 @@ fn plan_turn(mission: Mission, from: Target, to: Target) -> Turn {
   old_turn = OldModule.turn(mission.cones, mission.safe, from.direction, to.direction)
   old_route = route_of(old_turn, from.direction, mission.safe, to.direction)
   found = routing.propose(mission.cones, from.direction, to.direction)
-  route = shorter(found, old_route) else fail Refusal.no_route(from.name, to.name)
+  shortest = shorter(found, old_route) else fail Refusal.no_route(from.name, to.name)
+  route = quickest(shortest, old_route, mission.cones, mission.motion())
 
   is_old_faulty = old_route is some(proposed) and not proposed.is_clear(mission.cones)
   if is_old_faulty or not route.is_clear(mission.cones) {
@@ -191,6 +194,22 @@ fn shorter(found: Route?, old_route: Route?) -> Route? {
   new = found else return old_route
   rival = old_route else return new
   if new.angle() < rival.angle() { new } else { rival }
+}
+
+// Without an acceleration, the shortest route is the quickest. With one, each waypoint costs a
+// stop.
+fn quickest(shortest: Route, old_route: Route?, cones: [Cone], motion: Motion) -> Route {
+  if motion.acceleration is none { return shortest }
+
+  longest = old_route?.angle() else F64.infinity()
+  best = quicker(shortest, old_route, longest, motion)
+  quicker(best, thinning.thin(shortest, cones, motion), longest, motion)
+}
+
+fn quicker(best: Route, proposed: Route?, longest: F64, motion: Motion) -> Route {
+  rival = proposed else return best
+  is_quicker = motion.route_seconds(rival) < motion.route_seconds(best)
+  if is_quicker and rival.angle() <= longest { rival } else { best }
 }
 
 spec fn is_route_of(

@@ -173,3 +173,18 @@ test "an odd mission is planned or refused, and the two checks never disagree" (
     expect mission.cones.all(obstacle => sampled_clearance(step, obstacle) > 0.0)
   }
 }
+
+test "with an acceleration, a detour makes fewer stops" {
+  mission = Mission { ..mission_of([sun], west, [east]), degrees_per_second_squared: 0.01 }
+  expect only_turn([sun], west, east).route.points.size > 5
+  expect plan(mission)[0].route.points.size == 3
+}
+
+test "an old detour that's as quick as can be is kept, though a shorter route was found" {
+  (from, safe, to) = (at(0.0, 0.0), at(45.0, 35.2644), at(90.0, 0.0))
+  var mission = Mission { ..mission_of([cone(45.0, 0.0, 30.0)], from, [to]), safe }
+  shortest = plan(mission)[0].route
+  mission.degrees_per_second_squared = 0.1
+  turn = plan(mission)[0]
+  expect turn.route == turn.old_route and shortest.angle() < turn.route.angle()
+}

@@ -146,7 +146,7 @@ fn Corner.overhangs(self, stop: Vector, circle: Circle) -> Bool {
     and angle_between(stop, @tip) <= angle_between(@before, @tip) + standoff
 }
 
-fn rounded(vector: Vector) -> Direction {
+pub fn rounded(vector: Vector) -> Direction {
   ra = vector.y.atan2(vector.x).to_degrees().floor_mod(360.0)
   dec = vector.z.atan2(vector.x.hypot(vector.y)).to_degrees()
 

@@ -1,0 +1,51 @@
+// Takes waypoints out of a route, where stopping at them costs more time than they save.
+import ./motion { Motion }
+import ./old_module { OldModule }
+import ./route { Route }
+import ./sky { Cone, Direction }
+import ./waypoints
+
+pub fn thin(route: Route, cones: [Cone], motion: Motion) -> Route {
+  claim result.joins(route.points[0], route.points[route.points.size - 1])
+
+  var points = copy route.points
+  loop {
+    size_before = points.size
+    thin_once(edit points, cones, motion)
+    if points.size == size_before { break }
+  }
+
+  Route(route.points[0], points[1..points.size - 1], route.points[route.points.size - 1])
+}
+
+// A merged waypoint is left alone until the next pass, so that the corners grow evenly.
+fn thin_once(edit points: List<Direction>, cones: [Cone], motion: Motion) {
+  var i = 1
+  while i + 1 < points.size {
+    if is_shortcut([], points[i - 1..i + 2], cones, motion) {
+      points.remove(i)
+    } else if i + 2 < points.size
+        and corner(points[i - 1], points[i], points[i + 1], points[i + 2]) is some(merged)
+        and is_shortcut([merged], points[i - 1..i + 3], cones, motion) {
+      points[i] = merged
+      points.remove(i + 1)
+    }
+
+    i += 1
+  }
+}
+
+// Whether `via` is a clear and quicker way from one end of a stretch to the other.
+fn is_shortcut(via: [Direction], stretch: [Direction], cones: [Cone], motion: Motion) -> Bool {
+  shortcut = Route(stretch[0], via, stretch[stretch.size - 1])
+  motion.route_seconds(shortcut) < motion.route_seconds(Route { points: copy stretch })
+    and not OldModule.check_arcs(cones, shortcut.arcs()).has(false)
+}
+
+// Returns where the arcs into `first` and out of `second` would meet.
+fn corner(before: Direction, first: Direction, second: Direction, after: Direction) -> Direction? {
+  (way_in, way_out) = (before.vector().cross(first.vector()), second.vector().cross(after.vector()))
+  meeting = try way_in.cross(way_out).normalize()
+  is_ahead = first.vector().cross(meeting).dot(way_in) >= 0.0
+  waypoints.rounded(if is_ahead { meeting } else { -meeting })
+}
