@@ -3,6 +3,10 @@
 ## Open questions
 SPEC.md is a short brief, so these were decided without the team.
 
+- **May a turn measure longer than the old one by a rounding error?** No. Between exactly opposite
+  stops, every route with one waypoint is 180 degrees, give or take 0.0000000000001. In about one
+  such turn in several thousand, the old route happens to measure less than the quick ones. It's then
+  kept, though it's more than 2% slower, since rule 4 comes first.
 - **May an optional field be `null`?** No, that's bad input. Taking it as missing could lose a
   deadline or the acceleration without a word.
 - **Is a cone's edge forbidden?** Yes. Routes otherwise pass very close to the edge, so a cone's
@@ -48,6 +52,8 @@ SPEC.md is a short brief, so these were decided without the team.
   with its stops. Among up to five cones, it takes at most 2% more time than any allowed route that
   has two waypoints or fewer and keeps 0.01 degrees from every edge. A route that's longer than a
   valid old turn isn't allowed, however quick it is.
+- With an acceleration, a waypoint gets up to ten places if four can't keep its route allowed, as
+  when an arc of nearly 180 degrees is aimed through a narrow gap.
 - An acceleration doesn't change which turns get "no clear route".
 - A missed deadline is only reported if the mission has no other refusal, even at a later target.
 - Times are rounded only for printing, so two printed times may be 0.01 s closer than the true ones.

@@ -16,8 +16,8 @@ pub data Problem { from: Stop, to: Stop, obstacles: List<Obstacle>, motion: Moti
 pub data Sketch {
   seconds: F64 = F64.infinity(),
   least_angle: F64 = F64.infinity(),
-  joins_at: Vector? = none,
-  leaves_at: Vector? = none,
+  behind: Ray? = none,  // from the pivot back to where the lane is joined, unless that's the start
+  ahead: Ray? = none,   // from the pivot on to where it's left, unless that's the target
 }
 
 // An arc of `across` degrees between a stop and the lane, which it meets `along` from the pivot.
@@ -25,21 +25,34 @@ data Ramp { along: F64, across: F64, seconds: F64 }
 
 fn Ramp.angle(self) -> F64 { @along + @across }
 
-fn Ramp.waypoint(self, half: Ray) -> Vector? {
-  if @across == 0.0 { none } else { half.point(@along) }
+fn Ramp.stretch_of(self, half: Ray) -> Ray? {
+  if @across == 0.0 { none } else { Ray(half.origin, half.heading, @along) }
 }
+
+// A sketch may pass a limit by this much. Between opposite stops, whole families of routes are
+// exactly as long as the old one, and only rounding tells them apart.
+const rounding = 1e-12
+
+fn Problem.allows(self, angle: F64) -> Bool { angle <= @longest + rounding }
 
 // Ways to share out the angle that a route has to spare between its two ramps.
 const shares = [0.03, 0.1, 0.2, 0.35, 0.5, 0.65, 0.8, 0.9, 0.97]
 
-pub fn Problem.sketch(self, pivot: Vector, heading: Vector) -> Sketch {
+// Routes that would take `too_slow` or more may be left out.
+pub fn Problem.sketch(self, pivot: Vector, heading: Vector, too_slow: F64) -> Sketch {
   var best = Sketch {}
+  (least_behind, least_ahead) = (angle_between(@from.point, pivot), angle_between(pivot, @to.point))
+  if not @may_beat(least_behind + least_ahead, too_slow) { return best }
+
   behind = Ray.cast(pivot, -heading, @obstacles)
   var entries = @ramps(behind, @from)
+  entries.retain(entry => @least_seconds(entry, least_ahead) < too_slow)
   if entries.is_empty() { return best }
 
   ahead = Ray.cast(pivot, heading, @obstacles)
-  exits = @ramps(ahead, @to)
+  var exits = @ramps(ahead, @to)
+  exits.retain(exit => @least_seconds(exit, least_behind) < too_slow)
+
   var ignoring_limits = F64.infinity()
   for entry in entries {
     for exit in exits {
@@ -51,8 +64,7 @@ pub fn Problem.sketch(self, pivot: Vector, heading: Vector) -> Sketch {
   if best.seconds == ignoring_limits { return best }
 
   // A quicker route was too long, so the best that's allowed may be right at a limit.
-  least_behind = angle_between(@from.point, pivot)
-  spare = @longest - least_behind - angle_between(pivot, @to.point)
+  spare = @longest - least_behind - least_ahead
   if spare.is_finite() {
     entries.append(shares.filter_map(share => {
       @farthest_ramp(behind, @from, least_behind + share * spare, longest_reach)
@@ -74,19 +86,29 @@ pub fn Problem.sketch(self, pivot: Vector, heading: Vector) -> Sketch {
   best
 }
 
+// Whether a route of at least this angle could be allowed, and take less than this time.
+fn Problem.may_beat(self, angle: F64, seconds: F64) -> Bool {
+  @allows(angle) and @motion.seconds_for(angle) < seconds
+}
+
+// No route by this ramp is quicker, if the other stop is `beyond` degrees from the pivot.
+fn Problem.least_seconds(self, ramp: Ramp, beyond: F64) -> F64 {
+  ramp.seconds + @motion.seconds_for(ramp.along + beyond)
+}
+
 fn Problem.seconds(self, entry: Ramp, exit: Ramp) -> F64 {
   entry.seconds + @motion.seconds_for(entry.along + exit.along) + exit.seconds
 }
 
 fn Problem.consider(self, edit best: Sketch, behind: Ray, entry: Ramp, ahead: Ray, exit: Ramp) {
-  if entry.along + exit.along > longest_reach { return }
+  if entry.along + exit.along > longest_reach + rounding { return }
 
   (seconds, angle) = (@seconds(entry, exit), entry.angle() + exit.angle())
   best.least_angle = min(best.least_angle, angle)
-  if seconds < best.seconds and angle <= @longest {
+  if seconds < best.seconds and @allows(angle) {
     best.seconds = seconds
-    best.joins_at = entry.waypoint(behind)
-    best.leaves_at = exit.waypoint(ahead)
+    best.behind = entry.stretch_of(behind)
+    best.ahead = exit.stretch_of(ahead)
   }
 }
 
@@ -107,18 +129,19 @@ fn Problem.ramp(self, along: F64, across: F64) -> Ramp {
   Ramp { along, across, seconds: @motion.seconds_for(across) }
 }
 
-// Keeps a sum from being rounded past its limit.
-const rounding = 1e-9
-
 // Returns the ramp that uses up the angle that the other one leaves.
 fn Problem.farthest_with(self, other: Ramp, half: Ray, stop: Stop) -> Ramp? {
-  most_along = longest_reach - other.along - rounding
-  @farthest_ramp(half, stop, @longest - other.angle() - rounding, most_along)
+  @farthest_ramp(half, stop, @longest - other.angle(), longest_reach - other.along)
 }
 
 fn Problem.farthest_ramp(self, half: Ray, stop: Stop, most_angle: F64, most_along: F64) -> Ramp? {
-  @ramp_at(half, stop, min(try half.farthest_within(most_angle, stop.point), most_along))
+  // That formula rounds more than a sum does, so it aims a little short.
+  along = try half.farthest_within(most_angle - 1e-9, stop.point)
+  @ramp_at(half, stop, min(along, most_along))
 }
+
+// Where a lane ends at a cone, a ray to that point may be stopped this much short of it.
+const touching = 1e-6
 
 fn Problem.ramp_at(self, half: Ray, stop: Stop, along: F64) -> Ramp? {
   point = half.point(along)
@@ -127,6 +150,3 @@ fn Problem.ramp_at(self, half: Ray, stop: Stop, along: F64) -> Ramp? {
   is_clear = across <= Ray.cast(stop.point, heading, @obstacles).reach + touching
   if is_clear { @ramp(along, across) } else { none }
 }
-
-// Where a lane ends at a cone, a ray to that point may be stopped this much short of it.
-const touching = 1e-6

@@ -1,6 +1,7 @@
 // Decides each turn of a mission. Other code only proposes routes, and none is accepted until it
 // has passed the independent check here.
 import ./clearance
+import ./dogleg
 import ./mission { Mission, Target }
 import ./motion { Motion }
 import ./old_module { OldModule, OldTurn }
@@ -202,8 +203,9 @@ fn quickest(shortest: Route, old_route: Route?, cones: [Cone], motion: Motion) -
   if motion.acceleration is none { return shortest }
 
   longest = old_route?.angle() else F64.infinity()
-  best = quicker(shortest, old_route, longest, motion)
-  quicker(best, thinning.thin(shortest, cones, motion), longest, motion)
+  var best = quicker(shortest, old_route, longest, motion)
+  best = quicker(best, thinning.thin(shortest, cones, motion), longest, motion)
+  quicker(best, dogleg.propose(best, cones, motion, longest), longest, motion)
 }
 
 fn quicker(best: Route, proposed: Route?, longest: F64, motion: Motion) -> Route {

@@ -18,8 +18,18 @@ pub fn Obstacle.new(cone: Cone) -> Obstacle {
 
 pub fn Obstacle.covers(self, point: Vector) -> Bool { point.dot(@axis) > @cosine }
 
-// `heading` is a unit vector at right angles to `origin`.
-pub data Ray { origin: Vector, heading: Vector, reach: F64 }
+// `heading` is a unit vector at right angles to `origin`. The cosine of the reach rules out most
+// crossings before their angles are worked out.
+pub type Ray {
+  pub readonly origin: Vector,
+  pub readonly heading: Vector,
+  pub readonly reach: F64,
+  reach_cosine: F64,
+}
+
+pub fn Ray.new(origin: Vector, heading: Vector, reach: F64) -> Ray {
+  Ray { origin, heading, reach, reach_cosine: reach.to_radians().cos() }
+}
 
 // From an origin that's in a cone's padding, only rays that lead away from it have any reach.
 pub fn Ray.cast(origin: Vector, heading: Vector, obstacles: [Obstacle]) -> Ray {
@@ -29,13 +39,13 @@ pub fn Ray.cast(origin: Vector, heading: Vector, obstacles: [Obstacle]) -> Ray {
     (here, ahead) = (origin.dot(obstacle.axis), heading.dot(obstacle.axis))
     height = (here * here + ahead * ahead).sqrt()
     if height <= obstacle.cosine { continue }
-    if height <= -obstacle.cosine { return Ray { origin, heading, reach: 0.0 } }
+    if height <= -obstacle.cosine { return Ray(origin, heading, 0.0) }
 
     peak = 180.0 - ahead.atan2(-here).to_degrees()
     reach = min(reach, max(peak - (obstacle.cosine / height).acos().to_degrees(), 0.0))
   }
 
-  Ray { origin, heading, reach }
+  Ray(origin, heading, reach)
 }
 
 pub fn Ray.point(self, angle: F64) -> Vector {
@@ -47,8 +57,8 @@ const rounding = 1e-8
 
 // Returns how far along the ray a point is, if it's on it.
 pub fn Ray.angle_to(self, point: Vector) -> F64? {
-  if point.dot(@origin.cross(@heading)).abs() > rounding { return none }
-  @angle_within_reach(point)
+  is_in_line = point.dot(@origin.cross(@heading)).abs() <= rounding
+  if is_in_line and @reaches(point) { @angle_along(point) } else { none }
 }
 
 // Returns how far along each ray the two of them cross.
@@ -57,14 +67,16 @@ pub fn Ray.crossing(self, other: Ray) -> (F64, F64)? {
   (height, slope) = (other.origin.dot(pole), other.heading.dot(pole))
   scale = (1.0 / (height * height + slope * slope).sqrt()).copysign(height)
   point = (other.heading * height - other.origin * slope) * scale
-  (try @angle_within_reach(point), try other.angle_within_reach(point))
+  if not (@reaches(point) and other.reaches(point)) { return none }
+  (@angle_along(point), other.angle_along(point))
 }
 
-fn Ray.angle_within_reach(self, point: Vector) -> F64? {
-  ahead = point.dot(@heading)
-  if ahead < -rounding { return none }
-  angle = ahead.abs().atan2(point.dot(@origin)).to_degrees()
-  if angle <= @reach { angle } else { none }
+fn Ray.reaches(self, point: Vector) -> Bool {
+  point.dot(@heading) >= -rounding and point.dot(@origin) >= @reach_cosine
+}
+
+fn Ray.angle_along(self, point: Vector) -> F64 {
+  point.dot(@heading).abs().atan2(point.dot(@origin)).to_degrees()
 }
 
 // Returns how far the camera can follow the ray, if it then has to turn straight to `goal` and may

@@ -36,6 +36,6 @@ fn take_likeliest(edit cones: List<Cone>, arcs: [Arc], quota: Int) -> List<Cone>
   nearest + cones.split_off(max(cones.size - quota, 0))
 }
 
-fn least_gap(arcs: [Arc], cone: Cone) -> F64 {
+pub fn least_gap(arcs: [Arc], cone: Cone) -> F64 {
   arcs.map(arc => clearance.between(arc, cone)).min() else panic("a route has at least one arc")
 }

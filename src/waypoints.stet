@@ -3,13 +3,13 @@
 // Each cone gets a polygon whose sides just miss it, and the corners are the waypoints. A corner
 // juts out from the cone, so where something else is close, it's replaced by two smaller ones.
 // That keeps narrow gaps open, and lets a turn between nearby stops hug the edge.
+import ./circle { Circle, standoff }
 import ./clearance
 import ./old_module { OldModule }
 import ./sky { Arc, Cone, Direction, Vector, angle_between }
 
-// Waypoints are rounded to the places that are printed, so the polygons stand well clear of that.
-const places = 4
-const standoff = 0.001
+// Waypoints are rounded to the places that are printed.
+pub const places = 4
 
 const coarse_corners = 36
 const most_splits = 4      // After this many, a corner juts out by less than the standoff.
@@ -46,7 +46,7 @@ fn polygon(circle: Circle, cones: [Cone], stops: [Vector]) -> List<Direction> {
   var points = List<Direction>(), span = 360.0 / F64(coarse_corners)
   var bearings = List.filled_by(coarse_corners, i => span * F64(i))
   for splits in 0..=most_splits {
-    corners = bearings.map(bearing => circle.corner(bearing, span))
+    corners = bearings.map(bearing => Corner(circle, bearing, span))
     is_in_clear = OldModule.check_arcs(cones, corners.map(corner => corner.way_in()))
     is_out_clear = OldModule.check_arcs(cones, corners.map(corner => corner.way_out()))
 
@@ -106,33 +106,19 @@ fn most_opposed(headings: [Vector], other: Vector) -> Vector {
   headings.min_by(heading => heading.dot(other)) else panic("there is a near cone")
 }
 
-// A circle just outside a cone's edge. Bearings round it go from north to east.
-data Circle { center: Vector, north: Vector, east: Vector, radius: F64 }
-
-fn Circle.around(cone: Cone) -> Circle {
-  center = cone.axis.vector()
-  east = Direction { ra: (cone.axis.ra + 90.0).floor_mod(360.0), dec: 0.0 }.vector()
-  Circle { center, north: center.cross(east), east, radius: cone.half_angle + standoff }
-}
-
-fn Circle.point(self, bearing: F64, distance: F64) -> Vector {
-  outward = @north * bearing.to_radians().cos() + @east * bearing.to_radians().sin()
-  @center * distance.to_radians().cos() + outward * distance.to_radians().sin()
-}
-
 // Two sides of a polygon touch its circle at `before` and `after`, and meet at `tip`.
 data Corner { before: Vector, tip: Vector, after: Vector }
 
-fn Circle.corner(self, bearing: F64, span: F64) -> Corner {
-  (radius, half_span) = (@radius.to_radians(), (span / 2.0).to_radians())
+fn Corner.new(circle: Circle, bearing: F64, span: F64) -> Corner {
+  (radius, half_span) = (circle.radius.to_radians(), (span / 2.0).to_radians())
   meeting = radius.sin().atan2(radius.cos() * half_span.cos()).to_degrees()
 
   // The edge of a cone that's wider than a hemisphere curves the other way, so its tangents meet
   // inside it, and arcs between points on the circle itself are clear.
   Corner {
-    before: @point(bearing - span / 2.0, @radius),
-    tip: @point(bearing, max(meeting, @radius)),
-    after: @point(bearing + span / 2.0, @radius),
+    before: circle.point(bearing - span / 2.0, circle.radius),
+    tip: circle.point(bearing, max(meeting, circle.radius)),
+    after: circle.point(bearing + span / 2.0, circle.radius),
   }
 }
 
@@ -146,10 +132,10 @@ fn Corner.overhangs(self, stop: Vector, circle: Circle) -> Bool {
     and angle_between(stop, @tip) <= angle_between(@before, @tip) + standoff
 }
 
-pub fn rounded(vector: Vector) -> Direction {
+pub fn rounded(vector: Vector, kept: Int = places) -> Direction {
   ra = vector.y.atan2(vector.x).to_degrees().floor_mod(360.0)
   dec = vector.z.atan2(vector.x.hypot(vector.y)).to_degrees()
 
   // The sum turns -0 into 0.
-  Direction { ra: ra.round_to(places), dec: dec.round_to(places) + 0.0 }
+  Direction { ra: ra.round_to(kept), dec: dec.round_to(kept) + 0.0 }
 }

@@ -1,0 +1,61 @@
+// Turns a sketch into a route that can be printed. A sketch is often right at a limit, so this
+// tries one way after another to round its waypoints, until the route is still allowed.
+import ./lane { Sketch }
+import ./old_module { OldModule }
+import ./route { Route }
+import ./sky { Cone, Direction }
+import ./waypoints
+
+// The middle of an arc of nearly 180 degrees moves hundreds of times as far as its ends, so the
+// usual places may be too few to aim it through a gap.
+pub const fine_places = 10
+
+// Each try takes the next sketch, and draws its waypoints in along the lane by this much more.
+const step = 0.00003
+const tries = 200
+
+pub fn printable(
+  sketches: [Sketch],
+  from: Direction,
+  to: Direction,
+  cones: [Cone],
+  longest: F64,
+) -> Route? {
+  claim if result is some(route) { route.joins(from, to) }
+
+  if sketches.is_empty() { return none }
+
+  for places in [waypoints.places, fine_places] {
+    for i in 0..tries {
+      sketch = sketches[i % sketches.size]
+      var choices: List<List<Direction>> = [[]]
+      for stretch in [sketch.behind, sketch.ahead].filter_map(half => half) {
+        exact = waypoints.rounded(stretch.point(stretch.reach - step * F64(i)), fine_places)
+        choices = choices.flat_map(via => roundings(exact, places).map(next => via + [next]))
+      }
+
+      for via in choices {
+        route = Route(from, via, to)
+        if route.angle() <= longest and not OldModule.check_arcs(cones, route.arcs()).has(false) {
+          return route
+        }
+      }
+    }
+  }
+
+  none
+}
+
+// Returns the four ways to round a direction's coordinates up or down, nearest first.
+fn roundings(exact: Direction, places: Int) -> List<Direction> {
+  down_and_up(exact.ra, places)
+    .flat_map(ra => down_and_up(exact.dec, places).map(dec => Direction { ra, dec }))
+    .sorted_by(corner => corner.angle_to(exact))
+}
+
+fn down_and_up(degrees: F64, places: Int) -> [F64; 2] {
+  scale = 10.0.powi(places)
+
+  // The sum turns -0 into 0.
+  [(degrees * scale).floor() / scale, (degrees * scale).ceil() / scale + 0.0]
+}
