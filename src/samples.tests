@@ -43,6 +43,21 @@ pub fn random_cone(edit rng: random.Rng, widest: F64) -> Cone {
   Cone { name: "Sun", axis: random_direction(edit rng), half_angle: widest * (1.0 - rng.float()) }
 }
 
+// Returns a number that's as likely to have any order of magnitude.
+pub fn any_scale(edit rng: random.Rng, low: F64, high: F64) -> F64 {
+  low * (high / low).pow(rng.float())
+}
+
+// Returns a stop that's at least `margin` from every cone, and often not much more from one.
+pub fn stop_beside(edit rng: random.Rng, cones: [Cone], margin: F64) -> Direction {
+  loop {
+    near = cones[rng.below(cones.size)]
+    stop =
+      moved(near.axis, 360.0 * rng.float(), near.half_angle + any_scale(edit rng, margin, 90.0))
+    if cones.all(other => stop.angle_to(other.axis) - other.half_angle >= margin) { return stop }
+  }
+}
+
 // Returns the least clearance at points along the arc that are at most half a degree apart. It
 // uses the navigator's formulas, and none of the program's geometry.
 pub fn sampled_clearance(arc: Arc, cone: Cone) -> F64 {

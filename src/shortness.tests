@@ -1,7 +1,9 @@
 // Compares planned turns with the true shortest ones.
 import random
 import ./planner
-import ./samples { at, cone, direction_of, mission_of, moved, random_cone, random_direction }
+import ./samples {
+  any_scale, at, cone, direction_of, mission_of, moved, random_cone, random_direction, stop_beside,
+}
 import ./sky { Cone, Direction }
 import ./taut
 
@@ -28,21 +30,6 @@ fn standoff_cost(cones: [Cone], stops: [Direction]) -> F64 {
   // Another cone can force the route all the way round a tiny one.
   if has_tiny_cone and cones.size > 1 { return 0.007 }
   if has_tiny_cone or has_close_stop { 0.004 } else { 0.0 }
-}
-
-// Returns a number that's as likely to have any order of magnitude.
-fn any_scale(edit rng: random.Rng, low: F64, high: F64) -> F64 {
-  low * (high / low).pow(rng.float())
-}
-
-// Returns a stop that's at least `margin` from every cone, and often not much more from one.
-fn stop_beside(edit rng: random.Rng, cones: [Cone], margin: F64) -> Direction {
-  loop {
-    near = cones[rng.below(cones.size)]
-    stop =
-      moved(near.axis, 360.0 * rng.float(), near.half_angle + any_scale(edit rng, margin, 90.0))
-    if cones.all(other => stop.angle_to(other.axis) - other.half_angle >= margin) { return stop }
-  }
 }
 
 // Returns a cone whose edge crosses the first one's.
