@@ -6,6 +6,7 @@ import os
 import random
 import re
 import subprocess
+from fractions import Fraction
 
 RATE = 0.5
 LONGEST_ARC = 179.9 + 1e-9
@@ -49,6 +50,14 @@ def is_clear(points, cones):
 
 def length(points):
     return sum(angle(a, b) for a, b in zip(points, points[1:]))
+
+
+def duration(directions, mission):
+    """Two spellings of one direction are no angle apart."""
+    v, a = mission["degrees_per_second"], mission.get("degrees_per_second_squared", math.inf)
+    points = [vector(at(0 if abs(d["dec"]) == 90 else d["ra"] % 360, d["dec"])) for d in directions]
+    return sum(d / v + v / a if d >= v * v / a else 2 * math.sqrt(d / a)
+               for d in map(angle, points, points[1:]))
 
 
 def anywhere(rng):
@@ -153,9 +162,35 @@ def belt(pole, count):
     return [(moved(pole, 360 * i / count, 90), 186 / count) for i in range(count)]
 
 
-def run(mission):
+def timed(mission, acceleration):
+    """Adds settling and observations, of which some have to wait for their windows."""
+    rng = random.Random(1)
+    mission["settle_seconds"] = 12.3
+    if acceleration:
+        mission["degrees_per_second_squared"] = acceleration
+
+    for i, target in enumerate(mission["targets"]):
+        target["observe_seconds"] = rng.uniform(0, 100)
+        if rng.random() < 0.3:
+            target["not_before"] = rng.uniform(0, 1000 * i)
+
+    return mission
+
+
+def detour_mission(target_count):
+    """Each target is behind one of three wide cones."""
+    rng = random.Random(1)
+    cones = [{"name": f"C{i}", "axis": at(60 + 120 * i, 0), "half_angle": 50} for i in range(3)]
+    targets = [{"name": f"T{i}", "direction": at(120 * (i % 3) + rng.uniform(0, 9),
+                                                 rng.uniform(-25, 25))}
+               for i in range(1, target_count + 1)]
+    return {"degrees_per_second": RATE, "cones": cones, "safe": at(0, 90), "start": at(0, 0),
+            "targets": targets}
+
+
+def run(mission, time_limit=TIME_LIMIT):
     return subprocess.run([os.environ["PROGRAM"]], input=json.dumps(mission), text=True,
-                          capture_output=True, timeout=TIME_LIMIT)
+                          capture_output=True, timeout=time_limit)
 
 
 def figure(label, text):
@@ -163,8 +198,14 @@ def figure(label, text):
     return found and float(found[1])
 
 
-def check(mission):
-    result = run(mission)
+def check_times(label, text, expected):
+    line = re.search(rf"^{label}:.*", text, re.MULTILINE)[0]
+    printed = re.findall(r" (\S+) s\b", line)
+    assert all(abs(float(a) - b) < 0.0051 for a, b in zip(printed, expected, strict=True)), text
+
+
+def check(mission, time_limit=TIME_LIMIT):
+    result = run(mission, time_limit)
     assert result.returncode == 0, result.stderr
     *turns, totals = result.stdout.split("\n\n")
     assert len(turns) == len(mission["targets"])
@@ -172,10 +213,12 @@ def check(mission):
     cones = [(vector(cone["axis"]), cone["half_angle"]) for cone in mission["cones"]]
     old_cones = [(axis, half_angle + OLD_MARGIN) for axis, half_angle in cones]
     previous, turned, saved = {"name": "start", "direction": mission["start"]}, 0, 0
+    is_timed = "settle_seconds" in mission
+    now, turning, time_saved = Fraction(0), 0, 0
     for number, (turn, target) in enumerate(zip(turns, mission["targets"]), 1):
         assert turn.startswith(f"Turn {number}: {previous['name']} to {target['name']}\n"), turn
         rows = ROW.findall(turn)
-        assert len(rows) == len(turn.splitlines()) - 5, turn
+        assert len(rows) == len(turn.splitlines()) - (6 if is_timed else 5), turn
         directions = [{"ra": float(ra), "dec": float(dec)} for _, ra, dec, _ in rows]
         assert (directions[0], directions[-1]) == (previous["direction"], target["direction"]), turn
         labels = [previous["name"], *["(via)"] * (len(rows) - 2), target["name"]]
@@ -185,7 +228,16 @@ def check(mission):
         assert is_clear(points, cones), turn
         assert abs(figure("New turn", turn) - length(points)) < 0.0051, turn
         for i, row in enumerate(rows):
-            assert abs(float(row[0]) - (turned + length(points[:i + 1])) / RATE) < 0.0051, turn
+            assert abs(float(row[0]) - now - duration(directions[:i + 1], mission)) < 0.0051, turn
+
+        seconds = duration(directions, mission)
+        check_times("New turn", turn, [seconds])
+        now, turning = now + Fraction(seconds), turning + seconds
+        if is_timed:
+            settled = now + Fraction(mission["settle_seconds"])
+            begin = max(settled, Fraction(target.get("not_before", 0)))
+            now = begin + Fraction(target["observe_seconds"])
+            check_times("Observe", turn, [begin, now])
 
         old_ways = [[points[0], points[-1]], [points[0], vector(mission["safe"]), points[-1]]]
         old = next((way for way in old_ways if is_clear(way, old_cones)), None)
@@ -196,10 +248,21 @@ def check(mission):
             assert abs(figure("Old turn", turn) - length(old)) < 0.0051, turn
             saved += length(old) - length(points)
 
+            via = [mission["safe"]] * (len(old) - 2)
+            old_seconds = duration([directions[0], *via, directions[-1]], mission)
+            assert seconds <= old_seconds + 1e-9, turn
+            check_times("Old turn", turn, [old_seconds])
+            time_saved += old_seconds - seconds
+
         previous, turned = target, turned + length(points)
 
     assert abs(figure("New total", totals) - turned) < 0.0051, totals
     assert abs(figure("Saved", totals) - saved) < 0.0051, totals
+    check_times("New total", totals, [turning])
+    check_times("Saved", totals, [time_saved])
+    assert len(totals.splitlines()) == (4 if is_timed else 3), totals
+    if is_timed:
+        check_times("Finished", totals, [now])
 
 
 def check_refusal(mission):
@@ -228,6 +291,7 @@ def check_among_stars(seed):
     earth = moved(start, bearing, rng.uniform(70, 85))
     behind = moved(start, bearing, rng.uniform(155, 175))
     check(starry_mission([(earth, 68)], start, behind, seed))
+    check(timed(starry_mission([(earth, 68)], start, behind, seed), 0.01), time_limit=5)
     check(starry_mission([], start, moved(start, bearing, 180), seed))
 
     wall = belt(moved(start, rng.uniform(0, 360), 5), rng.randint(4, 12))
@@ -245,6 +309,13 @@ check(awkward_mission((30, -85, 170)))
 check(awkward_mission((0, 45, 44.999999), (200, -30, 59.9995)))  # The poles are at their edges.
 check(awkward_mission((288.4, -22.4, 45), (250, -26, 15), (200, -35, 68)))
 check(awkward_mission((100, 20, 45), (90, -70, 110)))
+check(timed(random_mission(cone_count=5, widest=50, target_count=300), None))
+check(timed(random_mission(cone_count=100, widest=8, target_count=20), 0.01))
+check(timed(awkward_mission(), 1e-6))
+check(timed(awkward_mission((0, 90, 1e-6)), 0.01))
+check(timed(awkward_mission((288.4, -22.4, 45), (250, -26, 15), (200, -35, 68)), 0.001))
+check(timed(awkward_mission((100, 20, 45), (90, -70, 110)), 1))
+check(timed(detour_mission(10_000), 0.01), time_limit=20)
 check_refusal(random_mission(cone_count=5, widest=50, target_count=10_000))
 check_no_route(starry_mission(belt(at(0, 90), 6), at(0, 50), at(0, -60), seed=2))
 for seed in range(2):
