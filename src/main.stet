@@ -64,6 +64,13 @@ fn print_plan(mission: Mission) {
     }
   }
 
+  // No plan is printed if it misses a deadline.
+  claim before io.write_stdout(_) {
+    every planner.plan returned turns {
+      every i, slot in timetable.schedule(mission, turns) { slot.is_on_time(mission.targets[i]) }
+    }
+  }
+
   claim never uses Stdout except [io.write_stdout]
 
   // It's printed once, and a refusal or a failed write is never taken for success.

@@ -1,5 +1,5 @@
 // How long the camera takes to turn.
-import ./route { Route }
+import ./route { Degrees, Route }
 import ./sky { Arc }
 
 // Degrees per second, and per second squared. The lower limits keep every time finite.
@@ -30,9 +30,15 @@ pub fn Motion.arc_seconds(self, arc: Arc) -> Seconds {
 }
 
 pub fn Motion.route_seconds(self, route: Route) -> Seconds {
+  claim if @acceleration is none { result == route.angle() / @rate }
+
   if @acceleration is none { return route.angle() / @rate }
 
   var total = 0.0
   for arc in route.arcs() { total += @arc_seconds(arc) }
   total
+}
+
+pub proof fn shorter_is_quicker(less: Degrees, more: Degrees, rate: Rate) {
+  claim if less <= more { less / rate <= more / rate }
 }

@@ -3,7 +3,7 @@
 import ./clearance
 import ./dogleg
 import ./mission { Mission, Target }
-import ./motion { Motion }
+import ./motion { Motion, shorter_is_quicker }
 import ./old_module { OldModule, OldTurn }
 import ./route { Route }
 import ./routing
@@ -53,6 +53,12 @@ pub spec fn Turn.is_no_longer_than_old(self) -> Bool {
   if @old_route is some(old_route) { @route.angle() <= old_route.angle() }
 }
 
+pub spec fn Turn.is_no_slower_than_old(self, motion: Motion) -> Bool {
+  if @old_route is some(old_route) {
+    motion.route_seconds(@route) <= motion.route_seconds(old_route)
+  }
+}
+
 // The old module was asked about this turn, with the mission's own cones and safe direction.
 spec fn asks_about(
   call: CallOf<OldModule.turn>,
@@ -94,6 +100,10 @@ pub fn plan(mission: Mission) -> List<Turn> {
 
   claim if succeeds {
     every turn in result { turn.is_no_longer_than_old() }
+  }
+
+  claim if succeeds {
+    every turn in result { turn.is_no_slower_than_old(mission.motion()) }
   }
 
   claim (fails Refusal.inside_cones(_)) == has_stop_in_cone(mission)
@@ -160,6 +170,14 @@ fn plan_turn(mission: Mission, from: Target, to: Target) -> Turn {
     result.route.avoids(mission.cones) and result.is_no_longer_than_old()
   }
 
+  // It's no slower than the old turn, nor than the route that it would take with no acceleration.
+  claim if succeeds { result.is_no_slower_than_old(mission.motion()) }
+  claim if succeeds {
+    any shorter returned some(shortest) {
+      mission.motion().route_seconds(result.route) <= mission.motion().route_seconds(shortest)
+    }
+  }
+
   claim never fails Refusal.inside_cones(_)
 
   // The old module is asked about this very turn, and its answer is the one that's compared.
@@ -200,10 +218,21 @@ fn shorter(found: Route?, old_route: Route?) -> Route? {
 // Without an acceleration, the shortest route is the quickest. With one, each waypoint costs a
 // stop.
 fn quickest(shortest: Route, old_route: Route?, cones: [Cone], motion: Motion) -> Route {
-  if motion.acceleration is none { return shortest }
+  proved require if old_route is some(detour) { shortest.angle() <= detour.angle() }
+
+  claim motion.route_seconds(result) <= motion.route_seconds(shortest)
+  claim if old_route is some(detour) {
+    result.angle() <= detour.angle()
+      and motion.route_seconds(result) <= motion.route_seconds(detour)
+  }
+
+  claim if motion.acceleration is none { identical(result, shortest) }
 
   longest = old_route?.angle() else F64.infinity()
   var best = quicker(shortest, old_route, longest, motion)
+  proof shorter_is_quicker(shortest.angle(), longest, motion.rate)
+  if motion.acceleration is none { return best }
+
   best = quicker(best, thinning.thin(shortest, cones, motion), longest, motion)
   quicker(best, dogleg.propose(best, cones, motion, longest), longest, motion)
 }

@@ -10,11 +10,13 @@ import ./sky { Cone }
 import ./timetable { Slot }
 
 // Below its heading, a table has a row for each point of the turn's route, which reads back as that
-// very point. The first and last rows are labeled with the turn's stops.
-spec fn lists(rows: [List<Text>], turn: Turn) -> Bool {
+// very point, and has its time. The first and last rows are labeled with the turn's stops.
+spec fn lists(rows: [List<Text>], turn: Turn, times: [Instant]) -> Bool {
   points = turn.route.points
   rows.size == points.size + 1 and every i, point in points {
-    rows[i + 1] is [_, _, ra, dec, label]
+    rows[i + 1] is [_, time, ra, dec, label]
+      and times.get(i) is some(instant)
+      and time == instant.seconds().to_fixed(2)
       and ra.to_float() == point.ra
       and dec.to_float() == point.dec
       and (if i == 0 { label == turn.from })
@@ -25,7 +27,9 @@ spec fn lists(rows: [List<Text>], turn: Turn) -> Bool {
 pub fn text(mission: Mission, turns: [Turn], slots: [Slot]) -> Text {
   // One table is laid out for each turn, in order, and each of them is in the text.
   claim before unicode.format_table(rows, _) {
-    turns.get(unicode.format_table.calls.size) is some(turn) and lists(rows, turn)
+    turns.get(unicode.format_table.calls.size) is some(turn)
+      and slots.get(unicode.format_table.calls.size) is some(slot)
+      and lists(rows, turn, slot.rows)
   }
 
   claim unicode.format_table.calls.size == turns.size
@@ -56,7 +60,7 @@ proof fn contains_middle(head: [u8], middle: [u8], tail: [u8]) {
 }
 
 fn pointings(turn: Turn, times: [Instant]) -> Text {
-  claim before unicode.format_table(cells, _) { lists(cells, turn) }
+  claim before unicode.format_table(cells, _) { lists(cells, turn, times) }
   claim unicode.format_table.calls.size == 1
   claim every unicode.format_table returned laid_out { result == laid_out }
 
