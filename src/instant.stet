@@ -34,8 +34,12 @@ pub fn Instant.after_arc(self, arc: Arc) -> Instant {
   claim result.seconds() >= @seconds()
 
   if @motion.acceleration is not none { return @after(@motion.arc_seconds(arc)) }
+  @after_steady_turn(arc.from.angle_to(arc.to))
+}
 
-  angle: Degrees = arc.from.angle_to(arc.to)
+pub fn Instant.after_steady_turn(self, angle: Degrees) -> Instant {
+  claim result.seconds() >= @seconds()
+
   later = Instant { ..self, steady_degrees: @steady_degrees + angle }
   proof grows_with_its_parts(self, later)
   later

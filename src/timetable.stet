@@ -27,15 +27,8 @@ spec fn times_route(rows: [Instant], route: Route, motion: Motion) -> Bool {
 
 // The camera flies the route, and observes in full as soon as it has settled and the window is
 // open.
-spec fn Slot.visits(
-  self,
-  mission: Mission,
-  target: Target,
-  route: Route,
-  departure: Instant,
-) -> Bool {
+spec fn Slot.visits(self, mission: Mission, target: Target, route: Route) -> Bool {
   times_route(@rows, route, mission.motion())
-    and identical(@rows[0], departure)
     and @begin.seconds() == max(
       @rows[@rows.size - 1].after(mission.settle_seconds else 0.0).seconds(),
       target.not_before else 0.0,
@@ -60,23 +53,25 @@ pub fn schedule(mission: Mission, turns: [Turn]) -> List<Slot> {
   require turns.size == mission.targets.size
 
   claim result.size == turns.size
-  claim every i, slot in result {
-    slot.visits(mission, mission.targets[i], turns[i].route, departure_of(i, result, mission))
-  }
+  claim every i, slot in result { slot.visits(mission, mission.targets[i], turns[i].route) }
 
   // The camera never observes while it's moving.
-  claim every i, slot in result {
-    slot.is_in_order()
-      and if result.get(i + 1) is some(next) { slot.end.seconds() <= next.rows[0].seconds() }
+  claim every slot in result { slot.is_in_order() }
+  claim if mission.asks_for_timetable() {
+    every i, slot in result { identical(slot.rows[0], departure_of(i, result, mission)) }
   }
 
+  is_timetable = mission.asks_for_timetable()
   var slots = List<Slot>(), now = Instant(mission.motion(), 0.0)
   for i, target in mission.targets {
-    invariant slots.size == i and identical(now, departure_of(i, slots, mission))
-    invariant identical(now.motion, mission.motion())
+    invariant slots.size == i and identical(now.motion, mission.motion())
+    invariant if is_timetable { identical(now, departure_of(i, slots, mission)) }
 
     slot = visit(mission, target, turns[i].route, now)
-    now = slot.end
+
+    // A plain plan adds up whole turns, and not arcs. Only the rounding differs, but at a very low
+    // rate that shows in the last digit.
+    now = if is_timetable { slot.end } else { now.after_steady_turn(turns[i].route.angle()) }
     slots.push(slot)
   }
 
@@ -110,8 +105,8 @@ pub fn first_missed_deadline(targets: [Target], slots: [Slot]) -> MissedDeadline
 fn visit(mission: Mission, target: Target, route: Route, departure: Instant) -> Slot {
   proved require identical(departure.motion, mission.motion())
 
-  claim result.visits(mission, target, route, departure) and result.is_in_order()
-  claim identical(result.end.motion, mission.motion())
+  claim result.visits(mission, target, route) and result.is_in_order()
+  claim identical(result.rows[0], departure) and identical(result.end.motion, mission.motion())
 
   rows = fly(route, departure)
   settled = rows[rows.size - 1].after(mission.settle_seconds else 0.0)

@@ -40,3 +40,15 @@ test "a deadline is missed only by more than a millionth of a second" {
   slots = schedule(mission, planner.plan(mission))
   expect (first_missed_deadline(mission.targets, slots) is not none) == is_late
 }
+
+test "a plain plan's turn leaves at exactly the earlier turns' angle over the rate" (
+  routes: List<Route>,
+) {
+  mission = mission_of([], at(0.0, 0.0), routes.map(route => route.points[route.points.size - 1]))
+  turns = routes.map(route => Turn { from: "A", to: "B", route, old_route: none })
+  var turned = 0.0
+  for i, slot in schedule(mission, turns) {
+    expect slot.rows[0].seconds() == turned / mission.degrees_per_second
+    turned += routes[i].angle()
+  }
+}
