@@ -13,6 +13,7 @@ pub const fine_places = 10
 // Each try takes the next sketch, and draws its waypoints in along the lane by this much more.
 const step = 0.00003
 const tries = 200
+const most_blocked = 32  // Tries that fail the old module's check cost far more than the others.
 
 pub fn printable(
   sketches: [Sketch],
@@ -26,7 +27,10 @@ pub fn printable(
   if sketches.is_empty() { return none }
 
   for places in [waypoints.places, fine_places] {
+    var blocked = 0
     for i in 0..tries {
+      if blocked >= most_blocked { break }
+
       sketch = sketches[i % sketches.size]
       var choices: List<List<Direction>> = [[]]
       for stretch in [sketch.behind, sketch.ahead].filter_map(half => half) {
@@ -36,9 +40,9 @@ pub fn printable(
 
       for via in choices {
         route = Route(from, via, to)
-        if route.angle() <= longest and not OldModule.check_arcs(cones, route.arcs()).has(false) {
-          return route
-        }
+        if route.angle() > longest { continue }
+        if not OldModule.check_arcs(cones, route.arcs()).has(false) { return route }
+        blocked += 1
       }
     }
   }

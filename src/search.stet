@@ -56,10 +56,27 @@ fn a_star(cones: [Cone], take nodes: List<Node>, limit: F64) -> List<Direction>?
   }
 }
 
+// The part of a cone that's well inside its edge. Most arcs between waypoints cross one, and it's
+// much cheaper to see that here than to ask the old module.
+data Core { axis: Vector, sine: F64 }
+
+const cores_to_try = 3
+
+fn Core.new(cone: Cone) -> Core {
+  Core { axis: cone.axis.vector(), sine: cone.half_angle.to_radians().sin() - 1e-6 }
+}
+
+fn Core.lies_between(self, from: Vector, to: Vector) -> Bool {
+  pole = from.cross(to - from)
+  pole.dot(@axis).abs() < @sine * pole.length()
+    and pole.cross(from).dot(@axis) > 0.0
+    and to.cross(pole).dot(@axis) > 0.0
+}
+
 // Reroutes through `current` each open node that's nearer that way, and stays within the limit.
 fn relax(cones: [Cone], edit nodes: [Node], current: Size, open: [Int], limit: F64) {
   here = nodes[current]
-  shortcuts = open.filter_map(i => {
+  var shortcuts = open.filter_map(i => {
     angle = here.from_start + angle_between(here.vector, nodes[i].vector)
     if angle < nodes[i].from_start and angle + nodes[i].to_goal <= limit {
       (i, angle)
@@ -72,6 +89,13 @@ fn relax(cones: [Cone], edit nodes: [Node], current: Size, open: [Int], limit: F
 
   // The old module stops at the first cone that blocks an arc, and that's usually a near one.
   nearest_first = cones.sorted_by(cone => cone.gap_to(here.direction))
+  for cone in nearest_first.first_items(cores_to_try) {
+    core = Core(cone)
+    shortcuts.retain(((i, _)) => not core.lies_between(here.vector, nodes[i].vector))
+  }
+
+  if shortcuts.is_empty() { return }
+
   arcs = shortcuts.map(((i, _)) => Arc { from: here.direction, to: nodes[i].direction })
   is_clear = OldModule.check_arcs(nearest_first, arcs)
   for position, (i, angle) in shortcuts {

@@ -48,3 +48,12 @@ test "the route is as short as any through the same waypoints" (seed: u64) {
     none => expect not least.is_finite()
   }
 }
+
+test "an arc that crosses a cone's core is one that the old module refuses" (seed: u64) {
+  var rng = random.new(seed)
+  obstacle = random_cone(edit rng, 179.0)
+  (from, to) = (random_direction(edit rng), random_direction(edit rng))
+  if Core(obstacle).lies_between(from.vector(), to.vector()) {
+    expect OldModule.check_arcs([obstacle], [arc(from, to)]) == [false]
+  }
+}

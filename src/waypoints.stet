@@ -56,11 +56,12 @@ fn polygon(circle: Circle, cones: [Cone], stops: [Vector]) -> List<Direction> {
         is_in_clear[i] and is_out_clear[i] and not stops.any(stop => corner.overhangs(stop, circle))
       if has_room or splits == most_splits {
         points.push(rounded(corner.tip))
-      } else {
+      } else if not cones.any(cone => corner.is_buried_in(cone)) {
         finer.extend([bearings[i] - span / 4.0, bearings[i] + span / 4.0])
       }
     }
 
+    if finer.is_empty() { break }
     bearings = finer
     span /= 2.0
   }
@@ -125,6 +126,12 @@ fn Corner.new(circle: Circle, bearing: F64, span: F64) -> Corner {
 fn Corner.way_in(self) -> Arc { Arc { from: rounded(@before), to: rounded(@tip) } }
 
 fn Corner.way_out(self) -> Arc { Arc { from: rounded(@tip), to: rounded(@after) } }
+
+// Whether this corner is so deep in a cone that all the finer ones would be inside it too.
+fn Corner.is_buried_in(self, cone: Cone) -> Bool {
+  size = angle_between(@before, @tip) + standoff
+  angle_between(@tip, cone.axis.vector()) + size < cone.half_angle
+}
 
 // Whether a stop is beside this corner, and nearer to the cone than its tip is.
 fn Corner.overhangs(self, stop: Vector, circle: Circle) -> Bool {
