@@ -45,7 +45,7 @@ SPEC.md is a short brief, so these were decided without the team.
   has a waypoint. Measuring an arc allows 0.000000001 degrees for rounding.
 - The start, the targets and the safe direction are printed with all their digits, and never rounded.
 - A safe direction inside a cone isn't an error. It only blocks the old module's detours.
-- If the old turn is no longer than the searched one, the plan uses the old turn.
+- Without an acceleration, the plan uses the old turn if it's no longer than the searched one.
 - The old total and the saving leave out the turns that the old module can't make.
 - A mission with no targets has an empty plan, unless its start is inside a cone.
 - With an acceleration, a turn is never slower than the route that it would take without one, flown
