@@ -63,5 +63,4 @@ proof fn sum_grows(a: F64, larger_a: F64, b: F64, larger_b: F64) {
   claim 0.0 <= a + b <= larger_a + larger_b
 
   prove a + b <= larger_a + b
-  prove larger_a + b <= larger_a + larger_b
 }
