@@ -188,3 +188,29 @@ test "an old detour that's as quick as can be is kept, though a shorter route wa
   turn = plan(mission)[0]
   expect turn.route == turn.old_route and shortest.angle() < turn.route.angle()
 }
+
+test "an odd mission is planned with any acceleration, exactly if it is with none" (
+  cones: (Cone, Cone),
+  stops: (Direction, Direction, Direction),
+  motion: Motion,
+) {
+  steady = Mission { ..mission_of([cones.0, cones.1], stops.0, [stops.1]), safe: stops.2 }
+  mission = Mission {
+    ..steady,
+    degrees_per_second: motion.rate,
+    degrees_per_second_squared: motion.acceleration,
+  }
+
+  _ = plan(steady) catch refusal {
+    _ = plan(mission) catch again {
+      expect again == refusal
+      return
+    }
+
+    panic("only the steady mission was refused")
+  }
+
+  for step in plan(mission)[0].route.arcs() {
+    expect mission.cones.all(obstacle => sampled_clearance(step, obstacle) > 0.0)
+  }
+}
