@@ -3,14 +3,13 @@
 ## Open questions
 SPEC.md is a short brief, so these were decided without the team.
 
-- **May a turn measure longer than the old one by a rounding error?** No. Between exactly opposite
-  stops, every route with one waypoint is 180 degrees, give or take 0.0000000000001. In about one
-  such turn in several thousand, the old route happens to measure less than the quick ones. It's then
-  kept, though it's more than 2% slower, since rule 4 comes first.
-- **May an optional field be `null`?** No, that's bad input. Taking it as missing could lose a
-  deadline or the acceleration without a word.
-- **Is a cone's edge forbidden?** Yes. Routes otherwise pass very close to the edge, so a cone's
-  half-angle has to include the satellite's pointing error.
+- **May a turn be longer or slower than a valid old turn, to keep the margin?** No. The margin's
+  ticket asks for such turns to be rerouted, but doesn't lift rule 4, which SPEC.md gives too. So
+  the turn keeps the route that it has with no margin, and is marked. In particular, **a direct arc
+  that clears the real cones is never rerouted,** however near it passes, since it's the old turn.
+  To get the margin there, rule 4 would have to count only the old turns that keep it.
+- **Is a cone's edge forbidden?** Yes. Routes may pass very close to the edge, and not every turn
+  can keep a margin, so a cone's half-angle has to include the satellite's pointing error.
 - **Does one bad target spoil the mission?** Yes. Skipping it would change the requested order, so
   the whole mission is refused.
 - **Should the camera thread a gap or a notch that's only thousandths of a degree wide?** No. Such a
@@ -30,10 +29,13 @@ SPEC.md is a short brief, so these were decided without the team.
 5. The directions that are printed are the very ones that were checked.
 6. The printed timetable can be flown. Every arc gets its full time, and every observation comes
    after settling, lasts in full, lies within its window and ends before the camera moves on.
+7. A turn is marked exactly when it doesn't keep the margin, counting the whole of every arc.
+8. A margin never gets my mission refused, except through a missed deadline.
 
 ## Other rules
 - A cone's half-angle is above 0 and below 180 degrees, and the rate is at least 0.000001 degrees a
   second. Names are printable and not blank, and may repeat. An unknown or repeated field is an error.
+- An optional field that's `null` is bad input.
 - A stop within 0.000000001 degrees of a cone's edge is inside it. The C module keeps 0.0000001
   degrees away, so a stop between those two distances has no route.
 - Waypoints have four decimal places, and routes through them pass about 0.001 degrees from a cone's
@@ -46,6 +48,9 @@ SPEC.md is a short brief, so these were decided without the team.
 - The start, the targets and the safe direction are printed with all their digits, and never rounded.
 - A safe direction inside a cone isn't an error. It only blocks the old module's detours.
 - Without an acceleration, the plan uses the old turn if it's no longer than the searched one.
+- A turn may not measure longer or slower than the old one, even by a rounding error. Between exactly
+  opposite stops, every route with one waypoint is 180 degrees, and once in several thousand such
+  turns the old one happens to measure least. It's then kept, even if it's more than 2% slower.
 - The old total and the saving leave out the turns that the old module can't make.
 - A mission with no targets has an empty plan, unless its start is inside a cone.
 - With an acceleration, a turn is never slower than the route that it would take without one, flown
@@ -57,3 +62,9 @@ SPEC.md is a short brief, so these were decided without the team.
 - An acceleration doesn't change which turns get "no clear route".
 - A missed deadline is only reported if the mission has no other refusal, even at a later target.
 - Times are rounded only for printing, so two printed times may be 0.01 s closer than the true ones.
+- A turn that's rerouted for the margin follows the rules above as if every cone were that much
+  wider, but is still held to the old turn among the real cones. Where a gap or a notch between the
+  wider cones is too thin, it goes round, or else keeps its route and is marked.
+- A stop that's right on the margin, or within its 0.000001 degrees, doesn't prevent rerouting.
+- A turn that can't keep the whole margin from every cone isn't moved to keep part of it.
+- The mark goes by the true clearance, so with a margin of 2, a line may say 2.0000 and be marked.
