@@ -1,5 +1,6 @@
 // What the team asks for, as it's read from a JSON file.
 import json { Json }
+import ./margin { Margin }
 import ./motion { Acceleration, Motion, Rate }
 import ./sky { Cone, Direction, Name }
 
@@ -21,6 +22,7 @@ pub data Mission {
   degrees_per_second: Rate,
   degrees_per_second_squared: Acceleration? = none,
   settle_seconds: GivenSeconds? = none,
+  margin_degrees: Margin = 0.0,
   cones: List<Cone>,
   safe: Direction,
   start: Direction,
@@ -35,7 +37,7 @@ pub fn Mission.motion(self) -> Motion {
   Motion { rate: @degrees_per_second, acceleration: @degrees_per_second_squared }
 }
 
-// Whether any of the optional fields was given, even as 0.
+// Whether any optional field but the margin was given, even as 0.
 pub fn Mission.asks_for_timetable(self) -> Bool {
   @degrees_per_second_squared is not none or @settle_seconds is not none or @targets.any(target => {
     target.observe_seconds is not none

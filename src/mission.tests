@@ -79,3 +79,14 @@ test "any one time asks for a timetable, even if it's 0" {
   expect Mission.parse(sample.replace(next, "{field}: {value}, {next}")).asks_for_timetable()
   expect not Mission.parse(sample).asks_for_timetable()
 }
+
+test "a margin is from 0 to 10, and doesn't ask for a timetable" {
+  degrees = each(0.0, 2.5, 10.0)
+  mission = Mission.parse(sample.replace("0.5", "0.5, \"margin_degrees\": {degrees}"))
+  expect mission.margin_degrees == degrees and not mission.asks_for_timetable()
+}
+
+test "any other margin is named" {
+  value = each("-0.001", "10.001", "1e999", `"NaN"`, `"Infinity"`, `"2"`, "null", "true", "[2]")
+  expect complaint("0.5", `0.5, "margin_degrees": ` + value).contains("margin_degrees")
+}

@@ -2,6 +2,7 @@
 import unicode
 import ./clearance
 import ./instant { Instant }
+import ./margin { enters_margin }
 import ./mission { Mission }
 import ./motion { Motion }
 import ./planner { Turn }
@@ -44,7 +45,7 @@ pub fn text(mission: Mission, turns: [Turn], slots: [Slot]) -> Text {
     heading = "Turn {index + 1}: {turn.from} to {turn.to}\n"
     directions = pointings(turn, slots[index].rows)
     summary = comparison(turn, mission.motion())
-      + "Clearance: {least_clearance(turn.route, mission.cones)}\n"
+      + clearance_line(turn.route, mission)
       + if is_timetable { "{observation(slots[index])}\n" } else { "\n" }
     section = "{heading}{directions}{summary}"
     proof contains_middle(heading.bytes, directions.bytes, summary.bytes)
@@ -116,6 +117,12 @@ fn Effort.text(self, motion: Motion) -> Text {
   // At a steady rate, a total is divided once, as the rows' times are.
   seconds = if motion.acceleration is none { @angle / motion.rate } else { @seconds }
   "{@angle.to_fixed(2)} deg in {seconds.to_fixed(2)} s"
+}
+
+fn clearance_line(route: Route, mission: Mission) -> Text {
+  is_marked = enters_margin(route, mission.cones, mission.margin_degrees)
+  mark = if is_marked { ", inside the margin" } else { "" }
+  "Clearance: {least_clearance(route, mission.cones)}{mark}\n"
 }
 
 fn least_clearance(route: Route, cones: [Cone]) -> Text {
