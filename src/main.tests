@@ -521,3 +521,14 @@ test "a margin that's out of range is bad input" with scenarios {
   stderr = "sunturn: \"margin_degrees\": must be from 0 to 10\n"
   expect_result(valid.replace("7.5", each("-0.5", "10.5")), CommandResult { exit_code: 2, stderr })
 }
+
+test "the margin isn't given up to meet a deadline" with scenarios {
+  var mission = mission_of([sun], at(40.0, 0.0), [at(140.0, 0.0)])
+  mission.targets[0].finish_by = 57.0
+  careful = Mission { ..mission, margin_degrees: 2.0 }
+  stderr = "sunturn: refused: T1 would finish at 57.50 s, after its deadline of 57.00 s\n"
+  with_tool(() => {
+    expect run_command("", input: json.encode(mission)).exit_code == 0
+    expect run_command("", input: json.encode(careful)) == CommandResult { exit_code: 1, stderr }
+  })
+}

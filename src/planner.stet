@@ -2,6 +2,7 @@
 // has passed the independent check here.
 import ./clearance
 import ./dogleg
+import ./margin { enters_margin, widened }
 import ./mission { Mission, Target }
 import ./motion { Motion, shorter_is_quicker }
 import ./old_module { OldModule, OldTurn }
@@ -136,7 +137,7 @@ pub fn plan(mission: Mission) -> List<Turn> {
   for i in 1..stops.size {
     invariant OldModule.turn.calls.size == turns.size and turns.size == i - 1
 
-    turns.push(plan_turn(mission, stops[i - 1], stops[i]))
+    turns.push(with_margin(plan_turn(mission, stops[i - 1], stops[i]), mission))
   }
 
   turns
@@ -164,6 +165,7 @@ fn find_intrusions(stops: [Target], cones: [Cone]) -> List<Intrusion> {
   intrusions
 }
 
+// Plans a turn as if there were no margin.
 fn plan_turn(mission: Mission, from: Target, to: Target) -> Turn {
   claim if succeeds { result.joins(from, to) }
   claim if succeeds {
@@ -206,6 +208,25 @@ fn plan_turn(mission: Mission, from: Target, to: Target) -> Turn {
   }
 
   Turn { from: from.name, to: to.name, route, old_route }
+}
+
+// Reroutes a turn that enters the margin, if it can. The old turn limits the new route even if it
+// enters the margin itself.
+fn with_margin(take turn: Turn, mission: Mission) -> Turn {
+  (cones, margin) = (mission.cones[..], mission.margin_degrees)
+  if not enters_margin(turn.route, cones, margin) { return turn }
+
+  // A search is no use if a stop is in the margin, or if any detour is longer than the old turn.
+  (from, to) = (turn.route.points[0], turn.route.points[turn.route.points.size - 1])
+  if [from, to].any(stop => enters_margin(Route(stop, [], stop), cones, margin)) { return turn }
+  if turn.old_route?.points.size == 2 { return turn }
+
+  wider = widened(cones, margin) else return turn
+  shortest = shorter(routing.propose(wider, from, to), turn.old_route) else return turn
+  route = quickest(shortest, turn.old_route, wider, mission.motion())
+  if enters_margin(route, cones, margin) or not route.is_clear(cones) { return turn }
+
+  Turn { ..turn, route }
 }
 
 // The old turn can win, if the safe direction is nearer to a cone's edge than the waypoints are.

@@ -1,0 +1,164 @@
+// Compares the plans that have a margin with those that have none, or have wider cones.
+import random
+import ./clearance
+import ./margin { Margin }
+import ./mission { Mission }
+import ./motion { Acceleration, Motion }
+import ./old_module { OldModule }
+import ./planner { plan }
+import ./route { Route }
+import ./samples { any_scale, at, cone, mission_of, random_cone, sampled_clearance, stop_beside }
+import ./sky { Cone, Direction }
+import ./taut
+
+const sun = cone(90.0, 0.0, 30.0)
+const west = at(40.0, 0.0)
+const east = at(140.0, 0.0)
+
+const accelerations: List<Acceleration?> = [none, 0.01]
+
+// The margin is 2 degrees. A test that calls this runs both with and without an acceleration.
+fn one_turn(cones: [Cone], from: Direction, to: Direction) -> Mission {
+  Mission {
+    ..mission_of(cones, from, [to]),
+    margin_degrees: 2.0,
+    degrees_per_second_squared: each(accelerations),
+  }
+}
+
+fn without_margin(mission: Mission) -> Mission { Mission { ..mission, margin_degrees: 0.0 } }
+
+fn least_gap(route: Route, cones: [Cone]) -> F64 {
+  gaps = route.arcs().flat_map(arc => cones.map(near => clearance.between(arc, near)))
+  gaps.min() else F64.infinity()
+}
+
+test "Spica to Fomalhaut clears the Sun by 2 degrees, in under 130.6" {
+  cones = [cone(288.4, -22.4, 45.0), cone(250.0, -26.0, 15.0), cone(100.0, -35.0, 68.0)]
+  mission = one_turn(cones, at(201.2983, -11.1613), at(344.4127, -29.6222))
+  route = plan(Mission { ..mission, degrees_per_second: 0.5 })[0].route
+  expect least_gap(route, cones) >= 2.0 and route.angle() < 130.6
+}
+
+test "a turn is rerouted to a target that only just keeps the margin" {
+  to = at(each(122.0, 121.999_999_5, 121.999_999_01), 0.0)
+  expect least_gap(plan(one_turn([sun], west, to))[0].route, [sun]) >= 1.999_999
+}
+
+test "a detour to or from a stop inside the margin is unchanged" {
+  near = at(each(121.0, 121.999_998_9), 0.0)
+  (from, to) = each((west, near), (near, west))
+  mission = one_turn([sun], from, to)
+  expect plan(mission) == plan(without_margin(mission))
+}
+
+test "a turn goes round a gap that the margin closes" {
+  cones = [cone(90.0, 21.0, 20.0), cone(90.0, -21.0, 20.0)]
+  mission = one_turn(cones, west, at(140.0, 10.0))
+  expect least_gap(plan(without_margin(mission))[0].route, cones[1..]) < 2.0
+  expect least_gap(plan(mission)[0].route, cones) >= 2.0
+}
+
+test "a turn is unchanged if the margin closes every gap" {
+  belt = List.filled_by(6, i => cone(60.0 * F64(i), 0.0, 29.0))
+  mission = one_turn(belt, at(0.0, 50.0), at(0.0, -50.0))
+  expect plan(mission) == plan(without_margin(mission))
+}
+
+test "a direct arc through the margin is kept, since any detour is longer than the old turn" {
+  expect plan(one_turn([cone(90.0, 31.0, 30.0)], west, east))[0].route == Route(west, [], east)
+}
+
+// This old detour is 115.2 degrees, and passes 0.06 from the Sun. Keeping 2 degrees away takes
+// 114.9, with several waypoints, and keeping 3 away takes 115.9.
+const tight_safe = at(90.0, 33.5)
+
+test "a turn is unchanged if keeping the margin is longer than the old detour" {
+  mission = Mission { ..one_turn([sun], west, east), safe: tight_safe, margin_degrees: 3.0 }
+  expect plan(mission) == plan(without_margin(mission))
+}
+
+test "a route that's just shorter than the old detour is taken, unless it's slower" {
+  mission = Mission { ..one_turn([sun], west, east), safe: tight_safe }
+  if mission.degrees_per_second_squared is none {
+    expect least_gap(plan(mission)[0].route, [sun]) >= 2.0
+  } else {
+    expect plan(mission) == plan(without_margin(mission))
+  }
+}
+
+test "a rerouting that the C module wrongly passes is dropped, and the mission isn't refused" {
+  mission = one_turn([sun], west, east)
+  plain = plan(without_margin(mission))
+  for answer in OldModule.check_arcs.calls.filter_map(call => call.result) {
+    OldModule.check_arcs.answer_next(answer)
+  }
+
+  OldModule.check_arcs.answer_next([true])
+  expect plan(mission) == plain
+}
+
+test "a turn is rerouted as well as among wider cones, unless it needn't or mustn't be" (
+  seed: u64,
+) {
+  var rng = random.new(seed)
+  margin_degrees = any_scale(edit rng, 0.01, 10.0)
+  cones = List.filled_by(1 + rng.below(5), _ => random_cone(edit rng, 50.0))
+  wider = cones.map(real => Cone { ..real, half_angle: real.half_angle + margin_degrees })
+  (from, to) = (stop_beside(edit rng, wider, 0.01), stop_beside(edit rng, wider, 0.01))
+  safe = stop_beside(edit rng, cones, 0.01)
+  mission = Mission { ..one_turn(cones, from, to), margin_degrees, safe }
+
+  (turn, plain) = (plan(mission)[0], plan(without_margin(mission))[0])
+  expect turn.old_route == plain.old_route
+  is_kept = least_gap(turn.route, wider) >= -1e-6
+  if not is_kept or least_gap(plain.route, wider) >= -1e-6 { expect turn == plain }
+
+  model = plan(Mission { ..without_margin(mission), cones: wider })[0].route catch refusal {
+    expect refusal is :no_route(_, _)
+    return
+  }
+
+  motion = mission.motion()
+  (seconds, model_seconds) = (motion.route_seconds(turn.route), motion.route_seconds(model))
+  if turn.old_route is some(limit) {
+    expect turn.route.angle() <= limit.angle() and seconds <= motion.route_seconds(limit)
+    if model.angle() > limit.angle() or model_seconds > motion.route_seconds(limit) { return }
+  }
+
+  expect is_kept
+  if motion.acceleration is none {
+    expect turn.route.angle() <= 1.005 * taut.least_angle(wider, from, to) + 0.007
+  } else {
+    expect seconds <= 1.02 * model_seconds
+  }
+}
+
+test "an odd mission is planned with any margin, exactly if it is with none" (
+  cones: (Cone, Cone),
+  stops: (Direction, Direction, Direction),
+  motion: Motion,
+  margin_degrees: Margin,
+) {
+  mission = Mission {
+    ..mission_of([cones.0, cones.1], stops.0, [stops.1]),
+    safe: stops.2,
+    degrees_per_second: motion.rate,
+    degrees_per_second_squared: motion.acceleration,
+    margin_degrees,
+  }
+
+  plain = plan(without_margin(mission)) catch refusal {
+    _ = plan(mission) catch again {
+      expect again == refusal
+      return
+    }
+
+    panic("only the mission with no margin was refused")
+  }
+
+  turns = plan(mission)
+  expect turns == plain or turns[0].route.arcs().all(arc => {
+    mission.cones.all(near => sampled_clearance(arc, near) >= margin_degrees - 1e-6)
+  })
+}
