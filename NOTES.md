@@ -51,6 +51,7 @@ SPEC.md is a short brief, so these were decided without the team.
 - A turn may not measure longer or slower than the old one, even by a rounding error. Between exactly
   opposite stops, every route with one waypoint is 180 degrees, and once in several thousand such
   turns the old one happens to measure least. It's then kept, even if it's more than 2% slower.
+  For the same reason, about one such turn in 500 that needs rerouting is marked instead.
 - The old total and the saving leave out the turns that the old module can't make.
 - A mission with no targets has an empty plan, unless its start is inside a cone.
 - With an acceleration, a turn is never slower than the route that it would take without one, flown

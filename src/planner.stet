@@ -2,10 +2,11 @@
 // has passed the independent check here.
 import ./clearance
 import ./dogleg
-import ./margin { enters_margin, widened }
+import ./margin { Margin, enters_margin, widened }
 import ./mission { Mission, Target }
 import ./motion { Motion, shorter_is_quicker }
 import ./old_module { OldModule, OldTurn }
+import ./rounding
 import ./route { Route }
 import ./routing
 import ./sky { Cone, Direction, Name }
@@ -210,23 +211,31 @@ fn plan_turn(mission: Mission, from: Target, to: Target) -> Turn {
   Turn { from: from.name, to: to.name, route, old_route }
 }
 
-// Reroutes a turn that enters the margin, if it can. The old turn limits the new route even if it
-// enters the margin itself.
+// Reroutes a turn that enters the margin, if it can.
 fn with_margin(take turn: Turn, mission: Mission) -> Turn {
   (cones, margin) = (mission.cones[..], mission.margin_degrees)
   if not enters_margin(turn.route, cones, margin) { return turn }
 
-  // A search is no use if a stop is in the margin, or if any detour is longer than the old turn.
-  (from, to) = (turn.route.points[0], turn.route.points[turn.route.points.size - 1])
-  if [from, to].any(stop => enters_margin(Route(stop, [], stop), cones, margin)) { return turn }
-  if turn.old_route?.points.size == 2 { return turn }
-
-  wider = widened(cones, margin) else return turn
-  shortest = shorter(routing.propose(wider, from, to), turn.old_route) else return turn
-  route = quickest(shortest, turn.old_route, wider, mission.motion())
+  route = reroute(turn, cones, margin, mission.motion()) else return turn
   if enters_margin(route, cones, margin) or not route.is_clear(cones) { return turn }
 
   Turn { ..turn, route }
+}
+
+// Proposes a route among wider cones. The old turn is its limit, even if that enters the margin.
+fn reroute(turn: Turn, cones: [Cone], margin: Margin, motion: Motion) -> Route? {
+  // A search is no use if a stop is in the margin, or if every detour is longer than the old turn.
+  (from, to) = (turn.route.points[0], turn.route.points[turn.route.points.size - 1])
+  if [from, to].any(stop => enters_margin(Route(stop, [], stop), cones, margin)) { return none }
+  if turn.old_route?.points.size == 2 { return none }
+
+  wider = try widened(cones, margin)
+  found = routing.propose(wider, from, to)
+  best = quickest(try shorter(found, turn.old_route), turn.old_route, wider, motion)
+  if not enters_margin(best, cones, margin) { return best }
+
+  // The old turn won, but perhaps only on a tie.
+  rounding.break_tie(try found, try turn.old_route, wider, motion)
 }
 
 // The old turn can win, if the safe direction is nearer to a cone's edge than the waypoints are.

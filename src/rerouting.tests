@@ -87,6 +87,22 @@ test "a route that's just shorter than the old detour is taken, unless it's slow
   }
 }
 
+test "between opposite stops, the margin isn't lost to an old detour that only ties" {
+  from = at(F64(each(0..40)), 7.0)
+  cones = [
+    cone(from.ra + 90.0, 59.0, 30.0),
+    cone(from.ra + 270.0, 59.0, 30.5),
+    cone(from.ra + 90.0, 0.0, 35.0),
+  ]
+  var mission = one_turn(cones, from, at(from.ra + 180.0, -7.0))
+
+  // At this rate every arc reaches full speed, so the times tie too.
+  mission.degrees_per_second = 0.01
+  turn = plan(mission)[0]
+  expect turn.old_route is some(detour) and least_gap(detour, cones) < 2.0
+  expect least_gap(turn.route, cones) >= 1.999_999
+}
+
 test "a rerouting that the C module wrongly passes is dropped, and the mission isn't refused" {
   mission = one_turn([sun], west, east)
   plain = plan(without_margin(mission))
