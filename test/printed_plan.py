@@ -177,6 +177,12 @@ def timed(mission, acceleration):
     return mission
 
 
+def with_margin(mission, margin, narrowed_by=0):
+    """Narrowing the cones by the margin leaves its edges where theirs were."""
+    cones = [{**cone, "half_angle": cone["half_angle"] - narrowed_by} for cone in mission["cones"]]
+    return {**mission, "cones": cones, "margin_degrees": margin}
+
+
 def detour_mission(target_count):
     """Each target is behind one of three wide cones."""
     rng = random.Random(1)
@@ -212,6 +218,8 @@ def check(mission, time_limit=TIME_LIMIT):
 
     cones = [(vector(cone["axis"]), cone["half_angle"]) for cone in mission["cones"]]
     old_cones = [(axis, half_angle + OLD_MARGIN) for axis, half_angle in cones]
+    margin = mission.get("margin_degrees", 0)
+    wider_cones = [(axis, half_angle + margin - 1e-6) for axis, half_angle in cones if margin]
     previous, turned, saved = {"name": "start", "direction": mission["start"]}, 0, 0
     is_timed = "settle_seconds" in mission
     now, turning, time_saved = Fraction(0), 0, 0
@@ -226,6 +234,8 @@ def check(mission, time_limit=TIME_LIMIT):
 
         points = [vector(direction) for direction in directions]
         assert is_clear(points, cones), turn
+        is_marked = bool(re.search(r"^Clearance: .*, inside the margin$", turn, re.MULTILINE))
+        assert is_marked != is_clear(points, wider_cones), turn
         assert abs(figure("New turn", turn) - length(points)) < 0.0051, turn
         for i, row in enumerate(rows):
             assert abs(float(row[0]) - now - duration(directions[:i + 1], mission)) < 0.0051, turn
@@ -316,6 +326,13 @@ check(timed(awkward_mission((0, 90, 1e-6)), 0.01))
 check(timed(awkward_mission((288.4, -22.4, 45), (250, -26, 15), (200, -35, 68)), 0.001))
 check(timed(awkward_mission((100, 20, 45), (90, -70, 110)), 1))
 check(timed(detour_mission(10_000), 0.01), time_limit=20)
+check(with_margin(random_mission(cone_count=5, widest=50, target_count=1000), 10))
+check(with_margin(timed(random_mission(cone_count=100, widest=8, target_count=20), 0.01), 1))
+check(with_margin(awkward_mission((30, -85, 170)), 10))
+check(with_margin(awkward_mission((100, 20, 45), (90, -70, 110)), 0.01))
+check(with_margin(awkward_mission((288.4, -22.4, 45), (200, -35, 68)), 2, narrowed_by=2))
+check(with_margin(timed(awkward_mission((100, 20, 45), (90, -70, 110)), 1), 5, narrowed_by=5))
+check(with_margin(timed(detour_mission(1000), 0.01), 1))
 check_refusal(random_mission(cone_count=5, widest=50, target_count=10_000))
 check_no_route(starry_mission(belt(at(0, 90), 6), at(0, 50), at(0, -60), seed=2))
 for seed in range(2):
