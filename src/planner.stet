@@ -2,7 +2,7 @@
 // has passed the independent check here.
 import ./clearance
 import ./dogleg
-import ./margin { Margin, enters_margin, widened }
+import ./margin { Margin, enters_margin, keeps_margin, widened }
 import ./mission { Mission, Target }
 import ./motion { Motion, shorter_is_quicker }
 import ./old_module { OldModule, OldTurn }
@@ -58,6 +58,20 @@ pub spec fn Turn.is_no_longer_than_old(self) -> Bool {
 pub spec fn Turn.is_no_slower_than_old(self, motion: Motion) -> Bool {
   if @old_route is some(old_route) {
     motion.route_seconds(@route) <= motion.route_seconds(old_route)
+  }
+}
+
+// The turn is `plain`, unless that doesn't keep the margin and this does.
+spec fn Turn.differs_only_for_margin(self, plain: Turn, mission: Mission) -> Bool {
+  identical(self, plain)
+    or (keeps_margin(@route, mission.cones, mission.margin_degrees)
+      and not keeps_margin(plain.route, mission.cones, mission.margin_degrees))
+}
+
+// Each turn comes from the one that was planned for its target with no margin.
+spec fn are_planned_turns(turns: [Turn], mission: Mission) -> Bool {
+  plan_turn.calls.size == turns.size and every i, turn in turns {
+    plan_turn.calls[i].result is some(plain) and turn.differs_only_for_margin(plain, mission)
   }
 }
 
@@ -130,6 +144,10 @@ pub fn plan(mission: Mission) -> List<Turn> {
     Route.is_clear returned false and names_turn(from, to, mission, OldModule.turn.calls.size - 1)
   }
 
+  // A margin only changes a turn to keep it, and every refusal comes from planning without it.
+  claim if succeeds { are_planned_turns(result, mission) }
+  claim fails == (has_stop_in_cone(mission) or plan_turn failed _)
+
   stops = mission.stops()
   intrusions = find_intrusions(stops, mission.cones)
   if not intrusions.is_empty() { fail Refusal.inside_cones(intrusions) }
@@ -137,6 +155,7 @@ pub fn plan(mission: Mission) -> List<Turn> {
   var turns = List<Turn>()
   for i in 1..stops.size {
     invariant OldModule.turn.calls.size == turns.size and turns.size == i - 1
+    invariant are_planned_turns(turns, mission)
 
     turns.push(with_margin(plan_turn(mission, stops[i - 1], stops[i]), mission))
   }
@@ -181,6 +200,7 @@ fn plan_turn(mission: Mission, from: Target, to: Target) -> Turn {
     }
   }
 
+  claim if succeeds and result.old_route is some(detour) { detour.has_ends_of(result.route) }
   claim never fails Refusal.inside_cones(_)
 
   // The old module is asked about this very turn, and its answer is the one that's compared.
@@ -213,6 +233,15 @@ fn plan_turn(mission: Mission, from: Target, to: Target) -> Turn {
 
 // Reroutes a turn that enters the margin, if it can.
 fn with_margin(take turn: Turn, mission: Mission) -> Turn {
+  proved require turn.route.avoids(mission.cones)
+  proved require turn.is_no_longer_than_old() and turn.is_no_slower_than_old(mission.motion())
+  proved require if turn.old_route is some(detour) { detour.has_ends_of(turn.route) }
+
+  claim identical(result, Turn { ..turn, route: result.route })
+  claim result.route.has_ends_of(turn.route) and result.route.avoids(mission.cones)
+  claim result.is_no_longer_than_old() and result.is_no_slower_than_old(mission.motion())
+  claim result.differs_only_for_margin(turn, mission)
+
   (cones, margin) = (mission.cones[..], mission.margin_degrees)
   if not enters_margin(turn.route, cones, margin) { return turn }
 
@@ -224,6 +253,16 @@ fn with_margin(take turn: Turn, mission: Mission) -> Turn {
 
 // Proposes a route among wider cones. The old turn is its limit, even if that enters the margin.
 fn reroute(turn: Turn, cones: [Cone], margin: Margin, motion: Motion) -> Route? {
+  proved require if turn.old_route is some(detour) { detour.has_ends_of(turn.route) }
+
+  claim if result is some(route) {
+    route.has_ends_of(turn.route)
+      and if turn.old_route is some(detour) {
+        route.angle() <= detour.angle()
+          and motion.route_seconds(route) <= motion.route_seconds(detour)
+      }
+  }
+
   // A search is no use if a stop is in the margin, or if every detour is longer than the old turn.
   (from, to) = (turn.route.points[0], turn.route.points[turn.route.points.size - 1])
   if [from, to].any(stop => enters_margin(Route(stop, [], stop), cones, margin)) { return none }

@@ -2,7 +2,7 @@
 import unicode
 import ./clearance
 import ./instant { Instant }
-import ./margin { enters_margin }
+import ./margin { enters_margin, keeps_margin }
 import ./mission { Mission }
 import ./motion { Motion }
 import ./planner { Turn }
@@ -36,10 +36,18 @@ pub fn text(mission: Mission, turns: [Turn], slots: [Slot]) -> Text {
   claim unicode.format_table.calls.size == turns.size
   claim every unicode.format_table returned laid_out { result.contains(laid_out) }
 
+  // One Clearance line is written for each turn, from its own route.
+  claim clearance_line.calls.size == turns.size
+  claim before clearance_line(route, given) {
+    turns.get(clearance_line.calls.size) is some(turn)
+      and identical(route, turn.route)
+      and identical(given, mission)
+  }
+
   is_timetable = mission.asks_for_timetable()
   var output = ""
   for index, turn in turns {
-    invariant unicode.format_table.calls.size == index
+    invariant unicode.format_table.calls.size == index and clearance_line.calls.size == index
     invariant every unicode.format_table returned laid_out { output.contains(laid_out) }
 
     heading = "Turn {index + 1}: {turn.from} to {turn.to}\n"
@@ -120,6 +128,15 @@ fn Effort.text(self, motion: Motion) -> Text {
 }
 
 fn clearance_line(route: Route, mission: Mission) -> Text {
+  claim if route.avoids(mission.cones) {
+    result
+      == if keeps_margin(route, mission.cones, mission.margin_degrees) {
+        "Clearance: {least_clearance(route, mission.cones)}\n"
+      } else {
+        "Clearance: {least_clearance(route, mission.cones)}, inside the margin\n"
+      }
+  }
+
   is_marked = enters_margin(route, mission.cones, mission.margin_degrees)
   mark = if is_marked { ", inside the margin" } else { "" }
   "Clearance: {least_clearance(route, mission.cones)}{mark}\n"

@@ -58,6 +58,12 @@ const golden_angle = 137.5  // Bearings that are this far apart spread evenly.
 // which is longer or slower. So this spirals out from each of `tied`'s waypoints, until it finds
 // one whose route doesn't lose to `rival`.
 pub fn break_tie(tied: Route, rival: Route, cones: [Cone], motion: Motion) -> Route? {
+  claim if result is some(route) {
+    route.has_ends_of(tied)
+      and route.angle() <= rival.angle()
+      and motion.route_seconds(route) <= motion.route_seconds(rival)
+  }
+
   if not tied.angle().is_near(rival.angle(), 1e-9) { return none }
 
   last = tied.points.size - 1

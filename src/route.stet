@@ -19,6 +19,10 @@ pub spec fn Route.joins(self, from: Direction, to: Direction) -> Bool {
   identical(@points[0], from) and identical(@points[@points.size - 1], to)
 }
 
+pub spec fn Route.has_ends_of(self, other: Route) -> Bool {
+  @joins(other.points[0], other.points[other.points.size - 1])
+}
+
 pub spec fn Route.avoids(self, cones: [Cone]) -> Bool {
   every i in 1..@points.size {
     clearance.is_clear(Arc { from: @points[i - 1], to: @points[i] }, cones)
