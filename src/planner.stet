@@ -155,7 +155,7 @@ pub fn plan(mission: Mission) -> List<Turn> {
   var turns = List<Turn>()
   for i in 1..stops.size {
     invariant OldModule.turn.calls.size == turns.size and turns.size == i - 1
-    invariant are_planned_turns(turns, mission)
+    invariant are_planned_turns(turns, mission)  // Each is rerouted by itself.
 
     turns.push(with_margin(plan_turn(mission, stops[i - 1], stops[i]), mission))
   }
