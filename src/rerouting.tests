@@ -125,16 +125,17 @@ test "a turn is rerouted as well as among wider cones, unless it needn't or must
   safe = stop_beside(edit rng, cones, 0.01)
   mission = Mission { ..one_turn(cones, from, to), margin_degrees, safe }
 
+  if not taut.least_angle(cones, from, to).is_finite() { return }  // It's walled off already.
+
   (turn, plain) = (plan(mission)[0], plan(without_margin(mission))[0])
   expect turn.old_route == plain.old_route
   is_kept = least_gap(turn.route, wider) >= -1e-6
   if not is_kept or least_gap(plain.route, wider) >= -1e-6 { expect turn == plain }
 
-  model = plan(Mission { ..without_margin(mission), cones: wider })[0].route catch refusal {
-    expect refusal is :no_route(_, _)
-    return
-  }
+  least = taut.least_angle(wider, from, to)
+  if not least.is_finite() { return }
 
+  model = plan(Mission { ..without_margin(mission), cones: wider })[0].route
   motion = mission.motion()
   (seconds, model_seconds) = (motion.route_seconds(turn.route), motion.route_seconds(model))
   if turn.old_route is some(limit) {
@@ -144,7 +145,7 @@ test "a turn is rerouted as well as among wider cones, unless it needn't or must
 
   expect is_kept
   if motion.acceleration is none {
-    expect turn.route.angle() <= 1.005 * taut.least_angle(wider, from, to) + 0.007
+    expect turn.route.angle() <= 1.005 * least + 0.007
   } else {
     expect seconds <= 1.02 * model_seconds
   }
