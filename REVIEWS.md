@@ -95,3 +95,68 @@ The settled refusals, for a stop in a very thin notch or within 0.0000001 degree
 NOTES.md says. Two small things could puzzle a reader: a deadline that's missed by 0.001 s reads
 "would finish at 20.00 s, after its deadline of 20.00 s", and a cone named `Sun, inside the margin`
 makes a line look marked.
+
+## 2027-01-08, at cb050a9 (a second look at the same code)
+Two more bugs were found: one takes a slow route and can refuse a mission for it, and one loses the
+margin. No plan that was checked entered a cone or had a wrong mark, and nothing panicked.
+
+### What was tried
+- 35,000 turns against a separate model of the true shortest route, and 17,500 with a margin. They
+  had up to 30 cones, small pockets, narrow bands, tiny cones beside large ones, near-hemispheres and
+  nearly opposite stops. None was wrongly refused, and none with no margin or acceleration was too long.
+- 22,000 detours with an acceleration against a separate blind search, which found bug 1. Nudging 40
+  skies of ordinary cones towards a worse answer never got past 0.7%.
+- 4,000 turns between nearly opposite stops whose old turn enters the margin, which found bug 2.
+- 4,000 timetables against exact sums, with repeated stops, extreme rates, and deadlines that are
+  just met or just missed. All agreed, unless two stops were as close as RA 1e-300 and RA 360. With
+  an acceleration, rounding gives that turn a trace of time, which isn't counted as a bug.
+- Speed with 200,000 targets, 100,000 small cones, 10,000 targets in a narrow band, a Milky Way of
+  300 cones, the Sun at 720 hourly positions, and 1,000 repeated cones. The slowest took 17 s.
+- Running it through a link, with closed streams, with slow piped input and without main.foreign.
+  Files with a BOM, CRLF or UTF-16, and names in other scripts or of 100,000 characters.
+
+### Bugs, worst first
+**1. With an acceleration, a turn along a narrow band of sky is 16% slower than it need be, and a
+deadline that can be met is refused.** Here the camera has to stay 60 to 63 degrees from the Sun.
+
+```json
+{"degrees_per_second": 0.5, "degrees_per_second_squared": 0.005,
+ "cones": [{"name": "Sun", "axis": {"ra": 0, "dec": 90}, "half_angle": 60},
+           {"name": "Back", "axis": {"ra": 0, "dec": -90}, "half_angle": 117}],
+ "safe": {"ra": 0, "dec": 90}, "start": {"ra": 133, "dec": 29.4},
+ "targets": [{"name": "T", "direction": {"ra": 266, "dec": 27.6}, "finish_by": 580}]}
+```
+
+It should print a plan of at most 533.31 s. README.md and NOTES.md promise to be within 2% of any
+allowed route that has two waypoints and keeps 0.01 degrees from the edges. The route through
+(157.3, 27.02) and (213.1, 27.02) takes 522.85 s and clears by 0.0135 degrees, as the program itself
+prints if those are given as targets. The old turn is blocked, so it sets no limit. The program
+exits with 1: `refused: T would finish at 608.93 s, after its deadline of 580.00 s`. With no
+deadline, it prints that slower route, which has three waypoints, with no warning.
+
+The same happens with half-angles of 58 and 115 and a margin of 2. Of 12,155 drawn detours in bands
+about 0.5 to 10 degrees wide, 195 missed the 2%, by up to 18.5%. Nudging one such sky reached 22%.
+
+**2. A turn between nearly opposite stops is marked, though a route that's shorter than the old turn
+keeps the margin.**
+
+```json
+{"degrees_per_second": 0.5, "margin_degrees": 5,
+ "cones": [{"name": "Sun", "axis": {"ra": 168, "dec": 85}, "half_angle": 45},
+           {"name": "Moon", "axis": {"ra": 115, "dec": -1}, "half_angle": 15},
+           {"name": "Earth", "axis": {"ra": 2, "dec": 37}, "half_angle": 68}],
+ "safe": {"ra": 118, "dec": -28}, "start": {"ra": 155, "dec": 33},
+ "targets": [{"name": "T", "direction": {"ra": 334.96, "dec": -33.07}}]}
+```
+
+It should be rerouted. The route through (196, -49) is 179.92 degrees against the old turn's 179.96,
+and clears every cone by 6.4717, as the program prints if that's the safe direction. So none of
+README.md's three reasons for a mark applies. Unlike the first review's bugs 2 and 3, the stops
+aren't exactly opposite, and it's no tie. The program keeps the old turn:
+`Clearance: 1.6841 deg from the edge of Moon, inside the margin`. With an acceleration of 0.01, it's
+rerouted. At least 17 of the 4,000 such turns, all 179.9 to 179.995 degrees apart, did the same.
+
+### For the owner to decide
+The first review's questions still stand, and this one adds none. One small thing could mislead a
+script: without main.foreign, the exit code is 2, which README.md gives for a mission that can't be
+read. The message does say what's missing.
