@@ -532,3 +532,54 @@ test "the margin isn't given up to meet a deadline" with scenarios {
     expect run_command("", input: json.encode(careful)) == CommandResult { exit_code: 1, stderr }
   })
 }
+
+// The camera has to stay between two cones that are back to back. Deneb's deadline can't be met.
+fn mission_in_band(
+  inner: Cone,
+  back: F64,
+  from: Direction,
+  to: Direction,
+  finish_by: F64,
+) -> Mission {
+  outer = cone((inner.axis.ra + 180.0).floor_mod(360.0), -inner.axis.dec, back)
+  Mission {
+    degrees_per_second: 0.5,
+    degrees_per_second_squared: 0.005,
+    cones: [inner, Cone { ..outer, name: "Back" }],
+    safe: inner.axis,
+    start: from,
+    targets: [
+      Target { name: "Vega", direction: to, finish_by },
+      Target {
+        name: "Deneb",
+        direction: to,
+        not_before: 1000.0,
+        observe_seconds: 10.0,
+        finish_by: 1005.0,
+      },
+    ],
+  }
+}
+
+test "a deadline that two waypoints can meet in a narrow band isn't refused" with scenarios {
+  (from, to) = (at(133.0, 29.4), at(266.0, 27.6))
+  mission = each(
+    mission_in_band(cone(0.0, 90.0, 60.0), 117.0, from, to, 533.4),
+    Mission {
+      ..mission_in_band(cone(0.0, 90.0, 58.0), 115.0, from, to, 533.4),
+      margin_degrees: 2.0,
+    },
+    mission_in_band(cone(339.0, 14.0, 40.0), 134.0, at(12.2, 42.1), at(300.9, -1.9), 499.0),
+  )
+  stderr = "sunturn: refused: Deneb would finish at 1010.00 s, after its deadline of 1005.00 s\n"
+  expect_result(json.encode(mission), CommandResult { exit_code: 1, stderr })
+}
+
+test "a deadline that no route can meet in a narrow band is refused" with scenarios {
+  mission = mission_in_band(cone(0.0, 90.0, 60.0), 117.0, at(133.0, 29.4), at(266.0, 27.6), 330.0)
+  with_tool(() => {
+    refusal = run_command("", input: json.encode(mission))
+    expect refusal.exit_code == 1 and refusal.stdout == ""
+    expect refusal.stderr.starts_with("sunturn: refused: Vega would finish at ")
+  })
+}
