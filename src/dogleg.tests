@@ -75,3 +75,14 @@ test "where rounding makes the old turn measure shortest, it's kept" {
   route = only_turn([], from, safe, to, sluggish).route
   expect route == Route(from, [safe], to) and route.angle() < 180.0
 }
+
+test "in a nearly straight band, two hops across it beat one waypoint halfway" {
+  cones = [cone(32.39, -16.96, 86.14), cone(213.54, 15.01, 91.37)]
+  (from, to) = (at(296.71, -30.0), at(207.69, -76.63))
+  motion = Motion { rate: 0.5, acceleration: 0.006 }
+  known = Route(from, [at(296.33, -29.93), at(207.99, -76.313)], to)
+  expect cones.all(near => routing.least_gap(known.arcs(), near) >= 0.01)
+
+  route = only_turn(cones, from, cones[0].axis, to, motion).route
+  expect motion.route_seconds(route) <= 1.02 * motion.route_seconds(known)
+}

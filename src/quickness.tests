@@ -141,3 +141,33 @@ test "a turn past small cones is quick, even if the old turn is hardly longer" (
   safe = moved(moved(from, bearing, angle / 2.0), 360.0 * rng.float(), angle * 0.3 * rng.float())
   expect_quick(edit rng, Mission { ..mission_of(cones, from, [to]), safe }, [safe])
 }
+
+// Returns how far round a circle one of its tangents gets, on the way out to `distance` from its
+// center.
+fn bearing_gained(radius: F64, distance: F64) -> F64 {
+  (radius.to_radians().tan() / distance.to_radians().tan()).acos().to_degrees()
+}
+
+// The drawn route's middle arc is as long as the band allows. The others go a share of the way
+// that they could, and with a share of 0 they just hop across the band.
+test "a turn along a narrow band is as quick as a route that was drawn there" (seed: u64) {
+  var rng = random.new(seed)
+  (axis, bearing) = (random_direction(edit rng), 360.0 * rng.float())
+  inner = 90.0 - any_scale(edit rng, 2.0, 89.0)
+  outer = inner + any_scale(edit rng, 0.05, (90.0 - inner) / 4.0)
+  half_arc = bearing_gained(inner, outer)
+  via = [-1.0, 1.0].map(side => moved(axis, bearing + side * half_arc, outer))
+  (least_share, most_share) = each((-0.02, 0.02), (0.0, 0.5), (0.5, 1.0))
+  stops = [-1.0, 1.0].map(side => {
+    distance = inner + (outer - inner) * rng.float()
+    share = least_share + (most_share - least_share) * rng.float()
+    onward = share * (half_arc + bearing_gained(inner, distance))
+    moved(axis, bearing + side * (half_arc + onward), distance)
+  })
+
+  cones = [
+    Cone { name: "Sun", axis, half_angle: inner - 1.01 * margin },
+    Cone { name: "Back", axis: moved(axis, 0.0, 180.0), half_angle: 180.0 - outer - 1.01 * margin },
+  ]
+  expect_quick(edit rng, Mission { ..mission_of(cones, stops[0], stops[1..]), safe: axis }, via)
+}
