@@ -88,7 +88,8 @@ fn grazes(ray: Ray, edge: Circle) -> Bool {
   pole = ray.origin.cross(ray.heading)
   height = edge.center.dot(pole)
   height.abs().is_near(edge.radius.to_radians().sin(), 1e-8)
-    and ray.angle_to(edge.center - pole * height) is not none
+    and (edge.center - pole * height).normalize() is some(touch)
+    and ray.angle_to(touch) is not none
 }
 
 // The best sketch may not survive rounding, so those within this factor of it are kept too.

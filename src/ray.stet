@@ -57,6 +57,8 @@ const rounding = 1e-8
 
 // Returns how far along the ray a point is, if it's on it.
 pub fn Ray.angle_to(self, point: Vector) -> F64? {
+  require point.length().is_near(1.0, rounding)
+
   is_in_line = point.dot(@origin.cross(@heading)).abs() <= rounding
   if is_in_line and @reaches(point) { @angle_along(point) } else { none }
 }
