@@ -12,7 +12,7 @@ import ./ray { Obstacle, Ray }
 import ./rounding { fine_places }
 import ./route { Route }
 import ./routing
-import ./sky { Cone, Vector, angle_between }
+import ./sky { Cone, Direction, Vector, angle_between }
 import ./waypoints
 
 // Lanes are rolled round this many of the nearest cones, though every cone can block one.
@@ -58,6 +58,11 @@ pub fn propose(rival: Route, cones: [Cone], motion: Motion, longest: F64) -> Rou
   corners =
     stops.flat_map(stop => dead_ends(stop, edges)).filter(end => search.may_stop_at(end.center))
   landmarks.extend(corners)
+  for stop in [from, to] {
+    hops = hops_to_edges(stop, cones, obstacles)
+    landmarks.append(hops.filter(hop => search.may_stop_at(hop.center)))
+  }
+
   for circle in edges + corners {
     samples = bearings(circle, landmarks)
     search.roll(circle, 1.0, samples)
@@ -79,9 +84,21 @@ fn bearings(circle: Circle, landmarks: [Circle]) -> List<F64> {
 
 // Returns the ends of a stop's rays that graze an edge on the way.
 fn dead_ends(stop: Stop, edges: [Circle]) -> List<Circle> {
-  stop.rays
-    .filter(ray => edges.any(edge => grazes(ray, edge)))
-    .map(ray => Circle(waypoints.rounded(ray.point(ray.reach - 1e-5), fine_places), 0.0))
+  stop.rays.filter(ray => edges.any(edge => grazes(ray, edge))).map(end_of)
+}
+
+// Returns where a stop's rays end if they head straight for the nearest cones. A lane that meets an
+// edge at a shallow angle is only quick if it ends near one of these, which even bearings can miss.
+fn hops_to_edges(stop: Direction, cones: [Cone], obstacles: [Obstacle]) -> List<Circle> {
+  origin = stop.vector()
+  nearest_first = cones.sorted_by(cone => cone.gap_to(stop))
+  nearest_first.first_items(most_circles)
+    .filter_map(cone => origin.cross(cone.axis.vector()).cross(origin).normalize())
+    .map(heading => end_of(Ray.cast(origin, heading, obstacles)))
+}
+
+fn end_of(ray: Ray) -> Circle {
+  Circle(waypoints.rounded(ray.point(ray.reach - 1e-5), fine_places), 0.0)
 }
 
 fn grazes(ray: Ray, edge: Circle) -> Bool {
