@@ -157,6 +157,20 @@ def starry_mission(shapes, start, target, seed):
             "targets": [{"name": "T", "direction": target}]}
 
 
+def maze_mission(seed):
+    """Has 20 targets among 1,000 stars, which a margin of 2 or 3 degrees joins into a maze."""
+    rng = random.Random(seed)
+    cones = [{"name": "Star", "axis": anywhere(rng), "half_angle": 1} for _ in range(1000)]
+    stops = []
+    while len(stops) < 21:
+        stop = anywhere(rng)
+        if all(gap(stop, cone) > 3.1 for cone in cones):
+            stops.append(stop)
+
+    return {"degrees_per_second": RATE, "cones": cones, "safe": at(0, 90), "start": stops[0],
+            "targets": [{"name": "T", "direction": stop} for stop in stops[1:]]}
+
+
 def belt(pole, count):
     """Returns overlapping cones that cut the sky in two."""
     return [(moved(pole, 360 * i / count, 90), 186 / count) for i in range(count)]
@@ -337,3 +351,5 @@ check_refusal(random_mission(cone_count=5, widest=50, target_count=10_000))
 check_no_route(starry_mission(belt(at(0, 90), 6), at(0, 50), at(0, -60), seed=2))
 for seed in range(2):
     check_among_stars(seed)
+assert run(with_margin(maze_mission(0), 2), time_limit=10).returncode == 0
+assert run(with_margin(maze_mission(0), 3), time_limit=30).returncode == 0
