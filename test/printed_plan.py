@@ -11,6 +11,7 @@ from fractions import Fraction
 RATE = 0.5
 LONGEST_ARC = 179.9 + 1e-9
 OLD_MARGIN = 1e-7
+THINNEST_GAP = 0.01
 TIME_LIMIT = 30  # Seconds for one mission. The slowest takes about five.
 ROW = re.compile(r"^ +([\d.]+) +([\d.]+) +(-?[\d.]+)  (.+)$", re.MULTILINE)
 
@@ -43,8 +44,16 @@ def stays_out(a, b, axis, half_angle):
     return stays_out(a, middle, axis, half_angle) and stays_out(middle, b, axis, half_angle)
 
 
+def within_reach(a, b, cones):
+    """No arc is shorter than its chord."""
+    reach = angle(a, b) + 1
+    return [(axis, half_angle) for axis, half_angle in cones
+            if math.degrees(math.dist(a, axis)) < half_angle + reach]
+
+
 def is_clear(points, cones):
-    return all(angle(a, b) <= LONGEST_ARC and all(stays_out(a, b, *cone) for cone in cones)
+    return all(angle(a, b) <= LONGEST_ARC
+               and all(stays_out(a, b, *cone) for cone in within_reach(a, b, cones))
                for a, b in zip(points, points[1:]))
 
 
@@ -225,6 +234,7 @@ def check_times(label, text, expected):
 
 
 def check(mission, time_limit=TIME_LIMIT):
+    """Returns the text of each turn."""
     result = run(mission, time_limit)
     assert result.returncode == 0, result.stderr
     *turns, totals = result.stdout.split("\n\n")
@@ -288,6 +298,8 @@ def check(mission, time_limit=TIME_LIMIT):
     if is_timed:
         check_times("Finished", totals, [now])
 
+    return turns
+
 
 def check_refusal(mission):
     """Widens the cones over some of the stops, and expects every one of those to be named."""
@@ -324,6 +336,44 @@ def check_among_stars(seed):
     check_no_route(starry_mission(wall, start, beyond, seed))
 
 
+def side(a, b, c):
+    """Whether c is to the left of the arc from a to b."""
+    return sum(c[i] * (a[i - 2] * b[i - 1] - a[i - 1] * b[i - 2]) for i in range(3)) > 0
+
+
+def crosses(a, b, c, d):
+    return side(a, b, c) == side(b, a, d) == side(c, d, b) == side(d, c, a)
+
+
+def is_walled_off(a, b, touching):
+    """Whether some loop of touching cones crosses the arc from a to b an odd number of times."""
+    is_odd = {}
+    for first in touching:
+        waiting = [] if first in is_odd else [(first, False)]
+        while waiting:
+            axis, parity = waiting.pop()
+            if axis not in is_odd:
+                is_odd[axis] = parity
+                waiting += [(near, parity != crosses(a, b, axis, near)) for near in touching[axis]]
+            elif is_odd[axis] != parity:
+                return True
+
+    return False
+
+
+def check_maze(seed, margin, time_limit):
+    """The plan comes in time, and only gives up the margin to a wall or to a direct old turn."""
+    mission = with_margin(maze_mission(seed), margin)
+    turns = check(mission, time_limit)
+    axes = [vector(cone["axis"]) for cone in mission["cones"]]
+    chord = 2 * math.sin(math.radians(1 + margin + THINNEST_GAP / 2))
+    touching = {axis: [near for near in axes if 0 < math.dist(axis, near) < chord] for axis in axes}
+    stops = [mission["start"], *(target["direction"] for target in mission["targets"])]
+    for turn, a, b in zip(turns, stops, stops[1:]):
+        if turn.endswith("inside the margin") and ", direct\n" not in turn:
+            assert is_walled_off(vector(a), vector(b), touching), turn
+
+
 check(random_mission(cone_count=5, widest=50, target_count=1000))
 check(random_mission(cone_count=100, widest=8, target_count=20))
 check(awkward_mission())
@@ -351,5 +401,6 @@ check_refusal(random_mission(cone_count=5, widest=50, target_count=10_000))
 check_no_route(starry_mission(belt(at(0, 90), 6), at(0, 50), at(0, -60), seed=2))
 for seed in range(2):
     check_among_stars(seed)
-assert run(with_margin(maze_mission(0), 2), time_limit=10).returncode == 0
-assert run(with_margin(maze_mission(0), 3), time_limit=30).returncode == 0
+for seed in (0, 1, 10):  # Of the first 60 mazes, 10 is the slowest.
+    check_maze(seed, margin=2, time_limit=10)
+    check_maze(seed, margin=3, time_limit=30)
