@@ -2,18 +2,22 @@ import random
 import ./clearance
 import ./samples { arc, at, cone, random_cone, random_direction }
 
+fn shortest_via(cones: [Cone], points: [Direction], from: Direction, to: Direction) -> Route? {
+  shortest(cones, points.map(point => Waypoint(point)), from, to)
+}
+
 test "a clear arc needs no waypoint, even one that's on it" {
   (from, to) = (at(0.0, 0.0), at(50.0, 0.0))
-  expect shortest([cone(90.0, 0.0, 30.0)], [at(20.0, 0.0)], from, to) == Route(from, [], to)
+  expect shortest_via([cone(90.0, 0.0, 30.0)], [at(20.0, 0.0)], from, to) == Route(from, [], to)
 }
 
 test "two waypoints are used if they're shorter than one" {
   (from, to) = (at(40.0, 0.0), at(140.0, 0.0))
   (pole, first, second) = (at(0.0, 90.0), at(70.0, 32.0), at(110.0, 32.0))
   sun = cone(90.0, 0.0, 30.0)
-  expect shortest([sun], [pole, second, first], from, to) == Route(from, [first, second], to)
-  expect shortest([sun], [pole, first], from, to) == Route(from, [pole], to)
-  expect shortest([sun], [first], from, to) is none
+  expect shortest_via([sun], [pole, second, first], from, to) == Route(from, [first, second], to)
+  expect shortest_via([sun], [pole, first], from, to) == Route(from, [pole], to)
+  expect shortest_via([sun], [first], from, to) is none
 }
 
 // Returns the least angle from the first point to the last, by Floyd and Warshall's method.
@@ -43,17 +47,8 @@ test "the route is as short as any through the same waypoints" (seed: u64) {
   }
 
   least = plain_least_angle(cones, points)
-  match shortest(cones, points[1..15], points[0], points[15]) {
+  match shortest_via(cones, points[1..15], points[0], points[15]) {
     some(route) => expect route.is_clear(cones) and route.angle().is_near(least, 1e-9)
     none => expect not least.is_finite()
-  }
-}
-
-test "an arc that crosses a cone's core is one that the old module refuses" (seed: u64) {
-  var rng = random.new(seed)
-  obstacle = random_cone(edit rng, 179.0)
-  (from, to) = (random_direction(edit rng), random_direction(edit rng))
-  if Core(obstacle).lies_between(from.vector(), to.vector()) {
-    expect OldModule.check_arcs([obstacle], [arc(from, to)]) == [false]
   }
 }

@@ -12,8 +12,8 @@ import ./sky { Arc, Cone, Direction, Vector, angle_between }
 pub const places = 4
 
 const coarse_corners = 36
-const most_splits = 4      // After this many, a corner juts out by less than the standoff.
-const polygon_reach = 0.2  // No corner is this far from its cone's edge.
+const most_splits = 4          // After this many, a corner juts out by less than the standoff.
+pub const polygon_reach = 0.2  // No corner is this far from its cone's edge.
 
 // These give a turn between opposite directions a way round, even if there's no cone.
 const compass_points = [
@@ -22,20 +22,37 @@ const compass_points = [
   Direction { ra: 0.0, dec: 90.0 },
 ]
 
+// `cone` is the position of the cone that a route would bend round here.
+pub data Waypoint { direction: Direction, vector: Vector, cone: Size? }
+
+pub fn Waypoint.new(direction: Direction, cone: Size? = none) -> Waypoint {
+  Waypoint { direction, vector: direction.vector(), cone }
+}
+
 // Returns waypoints that are outside all the cones.
-pub fn around(cones: [Cone], stops: [Direction]) -> List<Direction> {
-  var points = stops.flat_map(stop => exits(cones, stop))
-  points.extend(compass_points)
-  points.retain(point => is_outside(point, cones))
+pub fn around(cones: [Cone], stops: [Direction]) -> List<Waypoint> {
+  var points = (stops.flat_map(stop => exits(cones, stop)) + compass_points)
+    .filter(point => is_outside(point, cones))
+    .map(point => Waypoint(point))
 
   stop_vectors = stops.map(stop => stop.vector())
-  for cone in cones {
-    neighbors = cones.filter(other => other.gap_to(cone.axis) < cone.half_angle + polygon_reach)
-    corners = polygon(Circle.around(cone), neighbors, stop_vectors)
-    points.append(corners.filter(corner => is_outside(corner, neighbors)))
+  for i, cone in cones {
+    neighbors = cones.filter(other => are_neighbors(cone, other))
+    circle = Circle.around(cone)
+    bent_round: Size? = if circle.radius < 90.0 { i } else { none }  // A wider one curves away.
+    for corner in polygon(circle, neighbors, stop_vectors) {
+      if is_outside(corner, neighbors) { points.push(Waypoint(corner, bent_round)) }
+    }
   }
 
   points
+}
+
+// Whether one cone may touch another's polygon. Their declinations rule out most pairs cheaply.
+fn are_neighbors(cone: Cone, other: Cone) -> Bool {
+  reach = cone.half_angle + polygon_reach
+  (cone.axis.dec - other.axis.dec).abs() - other.half_angle < reach
+    and other.gap_to(cone.axis) < reach
 }
 
 fn is_outside(point: Direction, cones: [Cone]) -> Bool {

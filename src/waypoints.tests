@@ -16,7 +16,7 @@ test "a lone cone's polygon is clear of it, and close to it" {
 }
 
 test "no waypoint is inside a cone" (first: Cone, second: Cone) {
-  for point in around([first, second], []) {
+  for point in around([first, second], []).map(waypoint => waypoint.direction) {
     expect sampled_clearance(arc(point, point), first) > 0.0
     expect sampled_clearance(arc(point, point), second) > 0.0
   }
@@ -32,7 +32,7 @@ test "a polygon passes through a narrow gap beside another cone" {
 
 test "a stop beside a cone's edge has a waypoint near it" {
   stop = at(4.0, 44.99)
-  expect around([cone(0.0, 90.0, 45.0)], [stop]).any(point => point.angle_to(stop) < 1.0)
+  expect around([cone(0.0, 90.0, 45.0)], [stop]).any(point => point.direction.angle_to(stop) < 1.0)
 }
 
 expect rounded(at(360.0, -1e-9).vector()).dec.to_fixed(1) == "0.0"

@@ -1,0 +1,35 @@
+import random
+import ./samples { any_scale, arc, moved, random_cone, random_direction, stop_beside }
+import ./search
+
+test "a waypoint is in sight exactly if the old module passes the arc among all cones" (seed: u64) {
+  var rng = random.new(seed)
+  cones = List.filled_by(1 + rng.below(12), _ => {
+    widest = any_scale(edit rng, 1.0, 179.0)
+    random_cone(edit rng, widest)
+  })
+
+  from = random_direction(edit rng)
+  for _ in 0..20 {
+    to = moved(from, 360.0 * rng.float(), 180.0 * rng.float())
+    points = [Waypoint(from), Waypoint(to)]
+    is_seen = Graph(cones, points).in_sight(0, [1]).has(1)
+    expect OldModule.check_arcs(cones, [arc(from, to)]) == [is_seen]
+  }
+}
+
+test "leaving out the arcs that head into a corner's cone loses no short route" (seed: u64) {
+  var rng = random.new(seed)
+  (middle, size) = (random_direction(edit rng), any_scale(edit rng, 0.001, 30.0))
+  cones = List.filled_by(8, _ => Cone {
+    name: "Star",
+    axis: moved(middle, 360.0 * rng.float(), 3.0 * size * rng.float()),
+    half_angle: size * (1.0 - rng.float()),
+  })
+
+  (from, to) = (stop_beside(edit rng, cones, 1e-6), stop_beside(edit rng, cones, 1e-6))
+  points = waypoints.around(cones, [from, to])
+  angle = search.shortest(cones, points, from, to)?.angle() else F64.infinity()
+  whole = search.shortest(cones, points.map(point => Waypoint(point.direction)), from, to)
+  expect angle <= 1.001 * (whole?.angle() else F64.infinity())
+}
