@@ -1,6 +1,6 @@
 // Proposes a route for one turn.
 //
-// The search's work grows with the cube of the number of cones, and most cones are nowhere near a
+// The search's work grows with the square of the number of cones, and most cones are nowhere near a
 // given turn. So this begins with no obstacles, and adds cones until a route misses all the rest.
 // More cones could only make that route longer, and can't open a way where there was none.
 import ./clearance
@@ -15,7 +15,7 @@ pub fn propose(cones: [Cone], from: Direction, to: Direction) -> Route? {
 
   var route = Route(from, [], to), obstacles = List<Cone>(), others = copy cones
   while OldModule.check_arcs(cones, route.arcs()).has(false) {
-    obstacles.append(take_likeliest(edit others, route.arcs(), 1 + obstacles.size / 4))
+    obstacles.append(take_likeliest(edit others, route.arcs(), quota_after(obstacles.size)))
     route = try search.shortest(obstacles, waypoints.around(obstacles, [from, to]), from, to)
     if others.is_empty() { break }
   }
@@ -23,10 +23,16 @@ pub fn propose(cones: [Cone], from: Direction, to: Direction) -> Route? {
   route
 }
 
+// A turn that needs this many obstacles is probably in a maze, and will need many more.
+const maze_size = 50
+
+// The quota grows with the obstacles. That keeps the searches few, even where every cone matters.
+fn quota_after(obstacles: Size) -> Int {
+  if obstacles < maze_size { 1 + obstacles / 4 } else { 2 * obstacles }
+}
+
 // Removes and returns the cones that the next route is likeliest to meet. Those are the nearest to
 // this route, including all that it enters, and the widest, which may wall its target off.
-//
-// `quota` grows with the obstacles. That keeps the searches few, even where every cone matters.
 fn take_likeliest(edit cones: List<Cone>, arcs: [Arc], quota: Int) -> List<Cone> {
   entered = cones.count(cone => least_gap(arcs, cone) <= 0.0)
   cones.sort_by(cone => -least_gap(arcs, cone))
