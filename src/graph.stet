@@ -2,18 +2,24 @@
 // many cones nearly all arcs are useless or plainly blocked, and it's far cheaper to see that here.
 import ./old_module { OldModule }
 import ./sky { Arc, Cone, Vector, angle_between }
-import ./waypoints { Waypoint, polygon_reach }
+import ./waypoints { Waypoint }
 
-// A cone's core is the part that's well inside its edge. Its polygon is within `reach` radians of
-// its axis.
-data Bounds { axis: Vector, core_sine: F64, reach: F64 }
+// A cone's core is the part that's well inside its edge. That edge is `radius` from the axis, and
+// its polygon is within `reach`, both in radians.
+data Bounds { axis: Vector, core_sine: F64, radius: F64, reach: F64 }
 
 fn Bounds.new(cone: Cone) -> Bounds {
-  Bounds {
-    axis: cone.axis.vector(),
-    core_sine: cone.half_angle.to_radians().sin() - 1e-6,
-    reach: (cone.half_angle + polygon_reach).to_radians(),
-  }
+  radius = cone.half_angle.to_radians()
+  reach = waypoints.reach(cone).to_radians()
+  Bounds { axis: cone.axis.vector(), core_sine: radius.sin() - 1e-6, radius, reach }
+}
+
+// Whether two cones are apart, but so near that their polygons may overlap.
+fn Bounds.shares_gap_with(self, other: Bounds) -> Bool {
+  (@axis - other.axis).length() < @reach + other.reach
+    and @radius + other.radius
+      < angle_between(@axis, other.axis).to_radians()
+      < @reach + other.reach
 }
 
 // Whether the great circle through two points cuts the core, between them or not.
@@ -40,11 +46,15 @@ pub fn Graph.new(cones: [Cone], points: [Waypoint]) -> Graph {
   Graph { cones, bounds: cones.map(cone => Bounds(cone)), points, corners, others }
 }
 
+// Among this many cones, every arc is tried. That's quick enough, and finds some thinner gaps.
+const few_cones = 5
+
 // Returns the waypoints that could follow this one in a shortest route, if nothing's in the way.
 // Such a route only uses a corner to bend round its cone. So between two corners, it heads neither
-// into their cones nor out of them.
+// into their cones nor out of them, unless their polygons overlap in a gap.
 pub fn Graph.candidates(self, from: Size) -> List<Size> {
-  own_cone = @points[from].cone else return List.filled_by(@points.size, i => i)
+  bent_round = if @cones.size > few_cones { @points[from].cone } else { none }
+  own_cone = bent_round else return List.filled_by(@points.size, i => i)
   (here, own) = (@points[from].vector, @bounds[own_cone])
 
   // The great circles that miss this corner's cone make a thin fan, and few polygons are in it.
@@ -56,9 +66,12 @@ pub fn Graph.candidates(self, from: Size) -> List<Size> {
   for cone, other in @bounds {
     if other.axis.dot(inward).abs() > fan + scale * other.reach { continue }
 
+    is_cramped = own.shares_gap_with(other)
     for i in @corners[cone] {
       there = @points[i].vector
-      if not other.is_in_line(here, there) and not own.is_in_line(here, there) { found.push(i) }
+      if is_cramped or not (other.is_in_line(here, there) or own.is_in_line(here, there)) {
+        found.push(i)
+      }
     }
   }
 

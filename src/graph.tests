@@ -18,6 +18,14 @@ test "a waypoint is in sight exactly if the old module passes the arc among all 
   }
 }
 
+// Compares the search with one that tries every arc between the same waypoints.
+fn expect_no_loss(cones: [Cone], from: sky.Direction, to: sky.Direction) {
+  points = waypoints.around(cones, [from, to])
+  angle = search.shortest(cones, points, from, to)?.angle() else F64.infinity()
+  whole = search.shortest(cones, points.map(point => Waypoint(point.direction)), from, to)
+  expect angle <= 1.001 * (whole?.angle() else F64.infinity())
+}
+
 test "leaving out the arcs that head into a corner's cone loses no short route" (seed: u64) {
   var rng = random.new(seed)
   (middle, size) = (random_direction(edit rng), any_scale(edit rng, 0.001, 30.0))
@@ -28,8 +36,22 @@ test "leaving out the arcs that head into a corner's cone loses no short route" 
   })
 
   (from, to) = (stop_beside(edit rng, cones, 1e-6), stop_beside(edit rng, cones, 1e-6))
-  points = waypoints.around(cones, [from, to])
-  angle = search.shortest(cones, points, from, to)?.angle() else F64.infinity()
-  whole = search.shortest(cones, points.map(point => Waypoint(point.direction)), from, to)
-  expect angle <= 1.001 * (whole?.angle() else F64.infinity())
+  expect_no_loss(cones, from, to)
+}
+
+test "a route can cross from one polygon to another, where they overlap in a gap" (seed: u64) {
+  var rng = random.new(seed)
+  (middle, bearing) = (random_direction(edit rng), 360.0 * rng.float())
+  gap = any_scale(edit rng, 0.01, 0.2)
+  var cones =
+    List.filled(few_cones, Cone { name: "Star", axis: moved(middle, 0.0, 180.0), half_angle: 1.0 })
+  var stops = List<sky.Direction>()
+  for side in [0.0, 180.0] {
+    half_angle = 20.0 + 20.0 * rng.float()
+    axis = moved(middle, bearing + side, half_angle + gap / 2.0)
+    cones.push(Cone { name: "Sun", axis, half_angle })
+    stops.push(moved(middle, bearing + side + 60.0, 1.2 * half_angle))
+  }
+
+  expect_no_loss(cones, stops[0], stops[1])
 }

@@ -12,8 +12,10 @@ import ./sky { Arc, Cone, Direction, Vector, angle_between }
 pub const places = 4
 
 const coarse_corners = 36
-const most_splits = 4          // After this many, a corner juts out by less than the standoff.
-pub const polygon_reach = 0.2  // No corner is this far from its cone's edge.
+const most_splits = 4  // After this many, a corner juts out by less than the standoff.
+
+// No corner of a cone's polygon is this far from its axis.
+pub fn reach(cone: Cone) -> F64 { 1.004 * cone.half_angle + 2.0 * standoff }
 
 // These give a turn between opposite directions a way round, even if there's no cone.
 const compass_points = [
@@ -50,9 +52,8 @@ pub fn around(cones: [Cone], stops: [Direction]) -> List<Waypoint> {
 
 // Whether one cone may touch another's polygon. Their declinations rule out most pairs cheaply.
 fn are_neighbors(cone: Cone, other: Cone) -> Bool {
-  reach = cone.half_angle + polygon_reach
-  (cone.axis.dec - other.axis.dec).abs() - other.half_angle < reach
-    and other.gap_to(cone.axis) < reach
+  (cone.axis.dec - other.axis.dec).abs() - other.half_angle < reach(cone)
+    and other.gap_to(cone.axis) < reach(cone)
 }
 
 fn is_outside(point: Direction, cones: [Cone]) -> Bool {

@@ -6,12 +6,13 @@ fn lone_polygon(obstacle: Cone) -> List<Direction> {
 
 test "a lone cone's polygon is clear of it, and close to it" {
   obstacle =
-    cone(each(0.0, 123.4, 360.0), each(-90.0, 0.0, 45.0), each(1e-6, 45.0, 89.9, 90.0, 150.0))
+    cone(each(0.0, 123.4, 360.0), each(-90.0, 0.0, 45.0), each(1e-6, 4.0, 45.0, 89.9, 90.0, 150.0))
   corners = lone_polygon(obstacle)
   expect corners.size == 36
   for i, corner in corners {
     expect 0.0009 < sampled_clearance(arc(corner, corners[(i + 1) % 36]), obstacle) < 0.0025
     expect corner.angle_to(obstacle.axis) - obstacle.half_angle < 0.12
+    expect corner.angle_to(obstacle.axis) < reach(obstacle)
   }
 }
 
