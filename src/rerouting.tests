@@ -179,3 +179,36 @@ test "an odd mission is planned with any margin, exactly if it is with none" (
     mission.cones.all(near => sampled_clearance(arc, near) >= margin_degrees - 1e-6)
   })
 }
+
+// The old turn enters the margin, and the one through `known` keeps it and is no longer.
+fn expect_rerouted(cones: [Cone], margin_degrees: Margin, old_turn: [Direction], known: Direction) {
+  (from, safe, to) = (old_turn[0], old_turn[1], old_turn[2])
+  turn = plan(Mission {
+    ..mission_of(cones, from, [to]),
+    degrees_per_second: 0.5,
+    margin_degrees,
+    safe,
+  })[0]
+
+  (detour, rival) = (Route(from, [safe], to), Route(from, [known], to))
+  expect turn.old_route == detour and least_gap(detour, cones) < margin_degrees
+  expect rival.angle() <= detour.angle() and least_gap(rival, cones) > margin_degrees
+  expect least_gap(turn.route, cones) >= margin_degrees - 1e-6
+}
+
+test "a turn between nearly opposite stops keeps the margin" {
+  cones = [cone(168.0, 85.0, 45.0), cone(115.0, -1.0, 15.0), cone(2.0, 37.0, 68.0)]
+  old_turn = [at(155.0, 33.0), at(118.0, -28.0), at(334.96, -33.07)]
+  expect_rerouted(cones, 5.0, old_turn, at(196.0, -49.0))
+}
+
+test "a turn between opposite stops finds a corridor that keeps the margin" {
+  cones = [cone(91.1, 19.93, 45.0), cone(348.9, -19.93, 45.0), cone(220.0, 0.0, 80.0)]
+  expect_rerouted(cones, 2.0, [at(0.0, 90.0), at(41.0, 0.0), at(0.0, -90.0)], at(40.0, 0.0))
+}
+
+test "a turn between opposite stops keeps the margin in open sky" {
+  cones = [cone(260.0, -50.0, 30.0), cone(30.0, 0.0, 78.95)]
+  old_turn = [at(300.029, -4.5383), at(232.383, -22.5571), at(120.029, 4.5383)]
+  expect_rerouted(cones, 10.0, old_turn, at(257.9, 25.4))
+}
