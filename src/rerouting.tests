@@ -7,7 +7,10 @@ import ./motion { Acceleration, Motion }
 import ./old_module { OldModule }
 import ./planner { plan }
 import ./route { Route }
-import ./samples { any_scale, at, cone, mission_of, random_cone, sampled_clearance, stop_beside }
+import ./samples {
+  any_scale, at, cone, direction_of, mission_of, moved, random_cone, random_direction,
+  sampled_clearance, stop_beside,
+}
 import ./sky { Cone, Direction }
 import ./taut
 
@@ -31,6 +34,10 @@ fn without_margin(mission: Mission) -> Mission { Mission { ..mission, margin_deg
 fn least_gap(route: Route, cones: [Cone]) -> F64 {
   gaps = route.arcs().flat_map(arc => cones.map(near => clearance.between(arc, near)))
   gaps.min() else F64.infinity()
+}
+
+fn wider_by(degrees: F64, cones: [Cone]) -> List<Cone> {
+  cones.map(real => Cone { ..real, half_angle: real.half_angle + degrees })
 }
 
 test "Spica to Fomalhaut clears the Sun by 2 degrees, in under 130.6" {
@@ -120,7 +127,7 @@ test "a turn is rerouted as well as among wider cones, unless it needn't or must
   var rng = random.new(seed)
   margin_degrees = any_scale(edit rng, 0.01, 10.0)
   cones = List.filled_by(1 + rng.below(5), _ => random_cone(edit rng, 50.0))
-  wider = cones.map(real => Cone { ..real, half_angle: real.half_angle + margin_degrees })
+  wider = wider_by(margin_degrees, cones)
   (from, to) = (stop_beside(edit rng, wider, 0.01), stop_beside(edit rng, wider, 0.01))
   safe = stop_beside(edit rng, cones, 0.01)
   mission = Mission { ..one_turn(cones, from, to), margin_degrees, safe }
@@ -211,4 +218,78 @@ test "a turn between opposite stops keeps the margin in open sky" {
   cones = [cone(260.0, -50.0, 30.0), cone(30.0, 0.0, 78.95)]
   old_turn = [at(300.029, -4.5383), at(232.383, -22.5571), at(120.029, 4.5383)]
   expect_rerouted(cones, 10.0, old_turn, at(257.9, 25.4))
+}
+
+// The margin is the widest that the taut string can keep with 0.01 degrees to spare. So the turn is
+// all but ruled out, by a stop, a gap or the old turn.
+test "a turn keeps any margin that the true shortest route could" (seed: u64) {
+  var rng = random.new(seed)
+  (from, bearing) = (random_direction(edit rng), 360.0 * rng.float())
+  apart = 180.0 - each(any_scale(edit rng, 0.001, 1.0), 170.0 * rng.float())
+  to = moved(from, bearing, apart)
+  cones = List.filled_by(1 + rng.below(3), _ => {
+    half_angle = apart * any_scale(edit rng, 0.002, 0.15)
+    on_the_way = moved(from, bearing, apart * (0.31 + 0.38 * rng.float()))
+    Cone {
+      name: "Moon",
+      axis: moved(on_the_way, 360.0 * rng.float(), half_angle * rng.float()),
+      half_angle,
+    }
+  })
+
+  detours = List
+    .filled_by(20, _ => Route(from, [stop_beside(edit rng, cones, 0.01)], to))
+    .filter(route => route.is_clear(cones))
+  detour = detours.min_by(route => route.angle()) else return
+
+  var margin_degrees = 0.0, step = 5.0
+  for _ in 0..12 {
+    least = taut.least_angle(wider_by(margin_degrees + step + 0.01, cones), from, to)
+    if least <= detour.angle() { margin_degrees += step }
+    step /= 2.0
+  }
+
+  turn =
+    plan(Mission { ..mission_of(cones, from, [to]), margin_degrees, safe: detour.points[1] })[0]
+  expect least_gap(turn.route, cones) >= margin_degrees - 1e-6
+}
+
+// Returns three cones that leave only a narrow way to the opposite side of the sky.
+fn corridor(edit rng: random.Rng, from: Direction, bearing: F64) -> List<Cone> {
+  walls = [-90.0, 90.0].map(side => {
+    place = moved(from, bearing, 50.0 + 80.0 * rng.float()).vector()
+    apart = (45.0 + any_scale(edit rng, 0.01, 1.0)).to_radians()
+    axis = place * apart.cos() + moved(from, bearing + side, 90.0).vector() * apart.sin()
+    Cone { name: "Sun", axis: direction_of(axis), half_angle: 45.0 }
+  })
+
+  walls + [Cone { name: "Earth", axis: moved(from, bearing + 180.0, 90.0), half_angle: 89.0 }]
+}
+
+// Every waypoint on the drawn half circle ties with the old turn, but for rounding. If five in 100
+// don't lose to it, then the old turn doesn't measure least.
+test "between opposite stops, a turn does as well as the routes that tie with the old one" (
+  seed: u64,
+) {
+  var rng = random.new(seed)
+  (from, bearing) = (random_direction(edit rng), 360.0 * rng.float())
+  to = at((from.ra + 180.0).floor_mod(360.0), -from.dec)
+  margin_degrees = each(0.0, 5.0)
+  walls = corridor(edit rng, from, bearing)
+  cones = wider_by(-margin_degrees, walls.first_items(each(1, 3)))
+  safe = moved(from, bearing + 8.0 * (rng.float() - 0.5), 1.0 + 178.0 * rng.float())
+  mission = Mission { ..one_turn(cones, from, to), margin_degrees, safe }
+
+  (turn, motion) = (plan(mission)[0], mission.motion())
+  detour = turn.old_route else return
+  times = List
+    .filled_by(100, _ => Route(from, [moved(from, bearing, any_scale(edit rng, 0.11, 90.0))], to))
+    .filter(rival => rival.angle() <= detour.angle())
+    .map(rival => motion.route_seconds(rival))
+    .filter(seconds => seconds <= motion.route_seconds(detour))
+    .sorted_by(seconds => seconds)
+  if times.size < 5 { return }
+
+  expect least_gap(turn.route, cones) >= margin_degrees - 1e-6
+  expect motion.route_seconds(turn.route) <= 1.02 * times[4]
 }
