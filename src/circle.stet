@@ -20,6 +20,11 @@ pub fn Circle.point(self, bearing: F64, distance: F64) -> Vector {
   @center * distance.to_radians().cos() + outward * distance.to_radians().sin()
 }
 
+// Returns a bearing from -180 to 180.
+pub fn Circle.bearing_of(self, point: Vector) -> F64 {
+  @east.dot(point).atan2(@north.dot(point)).to_degrees()
+}
+
 // Returns the way that the tangent at a bearing runs.
 pub fn Circle.heading(self, bearing: F64) -> Vector {
   @east * bearing.to_radians().cos() - @north * bearing.to_radians().sin()
@@ -28,7 +33,7 @@ pub fn Circle.heading(self, bearing: F64) -> Vector {
 // Returns the bearings whose tangents touch another circle too, from 0 to 360.
 pub fn Circle.shared_tangents(self, other: Circle) -> List<F64> {
   // The sine of the angle from the other center to a tangent is a sine wave in the bearing.
-  peak = @east.dot(other.center).atan2(@north.dot(other.center)).to_degrees()
+  peak = @bearing_of(other.center)
   height = @center.cross(other.center).length() * @radius.to_radians().cos()
   middle = @center.dot(other.center) * @radius.to_radians().sin()
 

@@ -6,7 +6,7 @@ import ./margin { Margin, enters_margin, keeps_margin, widened }
 import ./mission { Mission, Target }
 import ./motion { Motion, shorter_is_quicker }
 import ./old_module { OldModule, OldTurn }
-import ./rounding
+import ./opposite
 import ./route { Route }
 import ./routing
 import ./sky { Cone, Direction, Name }
@@ -274,7 +274,7 @@ fn reroute(turn: Turn, cones: [Cone], margin: Margin, motion: Motion) -> Route? 
   if not enters_margin(best, cones, margin) { return best }
 
   // The old turn won, but perhaps only on a tie.
-  rounding.break_tie(try found, try turn.old_route, wider, motion)
+  opposite.break_tie(try turn.old_route, wider, motion)
 }
 
 // The old turn can win, if the safe direction is nearer to a cone's edge than the waypoints are.

@@ -1,8 +1,6 @@
 // Turns a sketch into a route that can be printed. A sketch is often right at a limit, so this
 // tries one way after another to round its waypoints, until the route is still allowed.
-import ./circle { Circle }
 import ./lane { Sketch }
-import ./motion { Motion }
 import ./old_module { OldModule }
 import ./route { Route }
 import ./sky { Cone, Direction }
@@ -45,36 +43,6 @@ pub fn printable(
         if route.angle() > longest { continue }
         if not OldModule.check_arcs(cones, route.arcs()).has(false) { return route }
         blocked += 1
-      }
-    }
-  }
-
-  none
-}
-
-const golden_angle = 137.5  // Bearings that are this far apart spread evenly.
-
-// Between opposite stops, every route with one waypoint is 180 degrees, and only rounding says
-// which is longer or slower. So this spirals out from each of `tied`'s waypoints, until it finds
-// one whose route doesn't lose to `rival`.
-pub fn break_tie(tied: Route, rival: Route, cones: [Cone], motion: Motion) -> Route? {
-  claim if result is some(route) {
-    route.has_ends_of(tied)
-      and route.angle() <= rival.angle()
-      and motion.route_seconds(route) <= motion.route_seconds(rival)
-  }
-
-  if not tied.angle().is_near(rival.angle(), 1e-9) { return none }
-
-  last = tied.points.size - 1
-  for waypoint in tied.points[1..last] {
-    for i in 0..tries {
-      nearby = Circle(waypoint, 0.0).point(golden_angle * F64(i), step * F64(i))
-      route = Route(tied.points[0], [waypoints.rounded(nearby)], tied.points[last])
-      if route.angle() <= rival.angle()
-          and motion.route_seconds(route) <= motion.route_seconds(rival)
-          and not OldModule.check_arcs(cones, route.arcs()).has(false) {
-        return route
       }
     }
   }
