@@ -273,8 +273,13 @@ fn reroute(turn: Turn, cones: [Cone], margin: Margin, motion: Motion) -> Route? 
   best = quickest(try shorter(found, turn.old_route), turn.old_route, wider, motion)
   if not enters_margin(best, cones, margin) { return best }
 
-  // The old turn won, but perhaps only on a tie.
-  opposite.break_tie(try turn.old_route, wider, motion)
+  // The old turn won, but perhaps only on a tie, or by the slack in the waypoints.
+  detour = try turn.old_route
+  if opposite.break_tie(detour, wider, motion) is some(tied) { return tied }
+  if not routing.is_near_miss(try found, detour) { return none }
+
+  snug = routing.propose(wider, from, to, :snug)
+  quickest(try shorter(snug, turn.old_route), turn.old_route, wider, motion)
 }
 
 // The old turn can win, if the safe direction is nearer to a cone's edge than the waypoints are.

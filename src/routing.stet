@@ -8,19 +8,24 @@ import ./old_module { OldModule }
 import ./route { Route }
 import ./search
 import ./sky { Arc, Cone, Direction }
-import ./waypoints
+import ./waypoints { Fit }
 
-pub fn propose(cones: [Cone], from: Direction, to: Direction) -> Route? {
+pub fn propose(cones: [Cone], from: Direction, to: Direction, fit: Fit = :loose) -> Route? {
   claim if result is some(route) { route.joins(from, to) }
 
   var route = Route(from, [], to), obstacles = List<Cone>(), others = copy cones
   while OldModule.check_arcs(cones, route.arcs()).has(false) {
     obstacles.append(take_likeliest(edit others, route.arcs(), quota_after(obstacles.size)))
-    route = try search.shortest(obstacles, waypoints.around(obstacles, [from, to]), from, to)
+    route = try search.shortest(obstacles, waypoints.around(obstacles, [from, to], fit), from, to)
     if others.is_empty() { break }
   }
 
   route
+}
+
+// Whether a loose route is longer than its rival, but by so little that a snug one might not be.
+pub fn is_near_miss(loose: Route, rival: Route) -> Bool {
+  rival.angle() <= loose.angle() <= 1.005 * rival.angle() + 0.007
 }
 
 // A turn that needs this many obstacles is probably in a maze, and will need many more.

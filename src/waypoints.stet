@@ -6,12 +6,14 @@
 import ./circle { Circle, standoff }
 import ./clearance
 import ./old_module { OldModule }
+import ./ray { longest_reach }
 import ./sky { Arc, Cone, Direction, Vector, angle_between }
 
 // Waypoints are rounded to the places that are printed.
 pub const places = 4
 
 const coarse_corners = 36
+const snug_jut = 0.0039
 const most_splits = 4  // After this many, a corner juts out by less than the standoff.
 
 // No corner of a cone's polygon is this far from its axis.
@@ -31,8 +33,12 @@ pub fn Waypoint.new(direction: Direction, cone: Size? = none) -> Waypoint {
   Waypoint { direction, vector: direction.vector(), cone }
 }
 
+// Loose polygons give routes with few waypoints, which are within half a percent of the shortest.
+// Snug ones stay within 0.005 degrees of their cones, for a turn that can't spare that much.
+pub type Fit = loose | snug
+
 // Returns waypoints that are outside all the cones.
-pub fn around(cones: [Cone], stops: [Direction]) -> List<Waypoint> {
+pub fn around(cones: [Cone], stops: [Direction], fit: Fit = :loose) -> List<Waypoint> {
   var points = (stops.flat_map(stop => exits(cones, stop)) + compass_points)
     .filter(point => is_outside(point, cones))
     .map(point => Waypoint(point))
@@ -42,12 +48,27 @@ pub fn around(cones: [Cone], stops: [Direction]) -> List<Waypoint> {
     neighbors = cones.filter(other => are_neighbors(cone, other))
     circle = Circle.around(cone)
     bent_round: Size? = if circle.radius < 90.0 { i } else { none }  // A wider one curves away.
-    for corner in polygon(circle, neighbors, stop_vectors) {
+    for corner in polygon(circle, neighbors, stop_vectors, fit) {
       if is_outside(corner, neighbors) { points.push(Waypoint(corner, bent_round)) }
     }
   }
 
+  if fit is :snug {
+    halfway = midpoints(stop_vectors, stop_vectors + points.map(point => point.vector))
+    points.append(halfway.filter(point => is_outside(point, cones)).map(point => Waypoint(point)))
+  }
+
   points
+}
+
+// Returns the middle of each arc from a stop to a point that's too long to be flown in one piece.
+fn midpoints(stops: [Vector], points: [Vector]) -> List<Direction> {
+  stops.flat_map(stop => {
+    points
+      .filter(point => angle_between(stop, point) > longest_reach)
+      .filter_map(point => (stop + point).normalize())
+      .map(middle => rounded(middle))
+  })
 }
 
 // Whether one cone may touch another's polygon. Their declinations rule out most pairs cheaply.
@@ -60,9 +81,19 @@ fn is_outside(point: Direction, cones: [Cone]) -> Bool {
   not cones.any(cone => clearance.is_inside(point, cone))
 }
 
-fn polygon(circle: Circle, cones: [Cone], stops: [Vector]) -> List<Direction> {
-  var points = List<Direction>(), span = 360.0 / F64(coarse_corners)
-  var bearings = List.filled_by(coarse_corners, i => span * F64(i))
+fn corner_count(circle: Circle, fit: Fit) -> Int {
+  var count = coarse_corners
+  while fit is :snug and Corner(circle, 0.0, 360.0 / F64(count)).jut(circle) > snug_jut {
+    count *= 2
+  }
+
+  count
+}
+
+fn polygon(circle: Circle, cones: [Cone], stops: [Vector], fit: Fit = :loose) -> List<Direction> {
+  count = corner_count(circle, fit)
+  var points = List<Direction>(), span = 360.0 / F64(count)
+  var bearings = List.filled_by(count, i => span * F64(i))
   for splits in 0..=most_splits {
     corners = bearings.map(bearing => Corner(circle, bearing, span))
     is_in_clear = OldModule.check_arcs(cones, corners.map(corner => corner.way_in()))
@@ -140,6 +171,8 @@ fn Corner.new(circle: Circle, bearing: F64, span: F64) -> Corner {
     after: circle.point(bearing + span / 2.0, circle.radius),
   }
 }
+
+fn Corner.jut(self, circle: Circle) -> F64 { angle_between(@tip, circle.center) - circle.radius }
 
 fn Corner.way_in(self) -> Arc { Arc { from: rounded(@before), to: rounded(@tip) } }
 

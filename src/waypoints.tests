@@ -16,6 +16,12 @@ test "a lone cone's polygon is clear of it, and close to it" {
   }
 }
 
+test "a snug polygon is within 0.005 degrees of its cone" {
+  obstacle = cone(123.4, 45.0, each(1e-6, 1.0, 4.0, 45.0, 89.9, 150.0))
+  corners = polygon(Circle.around(obstacle), [obstacle], [], :snug)
+  expect corners.all(corner => 0.0009 < obstacle.gap_to(corner) < 0.005)
+}
+
 test "no waypoint is inside a cone" (first: Cone, second: Cone) {
   for point in around([first, second], []).map(waypoint => waypoint.direction) {
     expect sampled_clearance(arc(point, point), first) > 0.0
