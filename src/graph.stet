@@ -46,8 +46,9 @@ pub fn Graph.new(cones: [Cone], points: [Waypoint]) -> Graph {
   Graph { cones, bounds: cones.map(cone => Bounds(cone)), points, corners, others }
 }
 
-// Among this many cones, every arc is tried. That's quick enough, and finds some thinner gaps.
-const few_cones = 5
+// Among this many cones, every arc is tried. That's quick enough, and sometimes finds a better way
+// through gaps that are thinner than the corners jut out.
+const few_cones = 50
 
 // Returns the waypoints that could follow this one in a shortest route, if nothing's in the way.
 // Such a route only uses a corner to bend round its cone. So between two corners, it heads neither

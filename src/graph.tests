@@ -21,7 +21,8 @@ test "a waypoint is in sight exactly if the old module passes the arc among all 
 // Compares the search with one that tries every arc between the same waypoints.
 fn expect_no_loss(cones: [Cone], from: sky.Direction, to: sky.Direction) {
   points = waypoints.around(cones, [from, to])
-  angle = search.shortest(cones, points, from, to)?.angle() else F64.infinity()
+  crowd = cones + List.filled(few_cones, cones[0])  // With fewer, no arc would be left out.
+  angle = search.shortest(crowd, points, from, to)?.angle() else F64.infinity()
   whole = search.shortest(cones, points.map(point => Waypoint(point.direction)), from, to)
   expect angle <= 1.001 * (whole?.angle() else F64.infinity())
 }
@@ -43,8 +44,7 @@ test "a route can cross from one polygon to another, where they overlap in a gap
   var rng = random.new(seed)
   (middle, bearing) = (random_direction(edit rng), 360.0 * rng.float())
   gap = any_scale(edit rng, 0.01, 0.2)
-  var cones =
-    List.filled(few_cones, Cone { name: "Star", axis: moved(middle, 0.0, 180.0), half_angle: 1.0 })
+  var cones = List<Cone>()
   var stops = List<sky.Direction>()
   for side in [0.0, 180.0] {
     half_angle = 20.0 + 20.0 * rng.float()
