@@ -276,7 +276,7 @@ fn reroute(turn: Turn, cones: [Cone], margin: Margin, motion: Motion) -> Route? 
   // The old turn won, but perhaps only on a tie, or by the slack in the waypoints.
   detour = try turn.old_route
   if opposite.break_tie(detour, wider, motion) is some(tied) { return tied }
-  if not routing.is_near_miss(try found, detour) { return none }
+  if not routing.is_near_miss(try found, detour, wider) { return none }
 
   snug = routing.propose(wider, from, to, :snug)
   quickest(try shorter(snug, turn.old_route), turn.old_route, wider, motion)
