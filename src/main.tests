@@ -583,3 +583,48 @@ test "a deadline that no route can meet in a narrow band is refused" with scenar
     expect refusal.stderr.starts_with("sunturn: refused: Vega would finish at ")
   })
 }
+
+test "a direct arc that grazes a cone stays, and is marked" with scenarios {
+  var mission = mission_with_margin(2.0, [("Vega", at(140.0, 0.0))])
+  mission.cones = [cone(90.0, 30.01, 30.0)]
+  mission.safe = at(0.0, -90.0)
+  mission.start = at(40.0, 0.0)
+  mission.degrees_per_second = 0.5
+  stdout = """
+    Turn 1: start to Vega
+      time (s)  RA (deg)  Dec (deg)
+          0.00   40.0000     0.0000  start
+        200.00  140.0000     0.0000  Vega
+    New turn:  100.00 deg in 200.00 s
+    Old turn:  100.00 deg in 200.00 s, direct
+    Clearance: 0.0100 deg from the edge of Sun, inside the margin
+
+    New total: 100.00 deg in 200.00 s
+    Old total: 100.00 deg in 200.00 s
+    Saved:     0.00 deg in 0.00 s
+
+    """
+  expect_result(json.encode(mission), CommandResult { stdout })
+}
+
+test "a direct arc of nearly 180 degrees stays, and is marked" with scenarios {
+  var mission = mission_with_margin(5.0, [("Vega", at(179.8, 0.0))])
+  mission.cones = [Cone { ..cone(90.0, 16.0, 15.0), name: "Moon" }]
+  mission.safe = at(0.0, -90.0)
+  mission.degrees_per_second = 0.5
+  stdout = """
+    Turn 1: start to Vega
+      time (s)  RA (deg)  Dec (deg)
+          0.00    0.0000     0.0000  start
+        359.60  179.8000     0.0000  Vega
+    New turn:  179.80 deg in 359.60 s
+    Old turn:  179.80 deg in 359.60 s, direct
+    Clearance: 1.0000 deg from the edge of Moon, inside the margin
+
+    New total: 179.80 deg in 359.60 s
+    Old total: 179.80 deg in 359.60 s
+    Saved:     0.00 deg in 0.00 s
+
+    """
+  expect_result(json.encode(mission), CommandResult { stdout })
+}
