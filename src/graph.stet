@@ -48,7 +48,7 @@ pub fn Graph.new(cones: [Cone], points: [Waypoint]) -> Graph {
 
 // Among this many cones, every arc is tried. That's quick enough, and sometimes finds a better way
 // through gaps that are thinner than the corners jut out.
-const few_cones = 50
+const few_cones = 30
 
 // Returns the waypoints that could follow this one in a shortest route, if nothing's in the way.
 // Such a route only uses a corner to bend round its cone. So between two corners, it heads neither
