@@ -3,11 +3,6 @@
 ## Open questions
 SPEC.md is a short brief, so these were decided without the team.
 
-- **May a turn be longer or slower than a valid old turn, to keep the margin?** No. The margin's
-  ticket asks for such turns to be rerouted, but doesn't lift rule 4, which SPEC.md gives too. So
-  the turn keeps the route that it has with no margin, and is marked. In particular, **a direct arc
-  that clears the real cones is never rerouted,** however near it passes, since it's the old turn.
-  To get the margin there, rule 4 would have to count only the old turns that keep it.
 - **Is a cone's edge forbidden?** Yes. Routes may pass very close to the edge, and not every turn
   can keep a margin, so a cone's half-angle has to include the satellite's pointing error.
 - **Does one bad target spoil the mission?** Yes. Skipping it would change the requested order, so
@@ -24,13 +19,20 @@ SPEC.md is a short brief, so these were decided without the team.
 2. My targets are all visited, in exactly the order that I gave, and each turn starts where the
    last one ended.
 3. If a target is inside a cone, I get a refusal that names it, and no plan.
-4. No turn is slower or longer than a valid turn of the old module, and if the old module had a way,
-   I'm never told that there's none.
+4. No turn is slower or longer than a valid turn of the old module, even one that enters the margin.
+   If the old module had a way, I'm never told that there's none.
 5. The directions that are printed are the very ones that were checked.
 6. The printed timetable can be flown. Every arc gets its full time, and every observation comes
    after settling, lasts in full, lies within its window and ends before the camera moves on.
 7. A turn is marked exactly when it doesn't keep the margin, counting the whole of every arc.
 8. A margin never gets my mission refused, except through a missed deadline.
+9. With an acceleration and up to five cones, a turn takes at most 2% more time than any allowed
+   route with two waypoints or fewer that keeps 0.01 degrees from every edge, in narrow bands too.
+   For a rerouted turn, that's among the wider cones.
+10. A turn is marked only if a stop is inside the margin, the margin closes every way, or keeping it
+    would lose to a valid old turn.
+
+Rules 9 and 10 allow for the tolerances, thin gaps and rounding that README.md and the list below give.
 
 ## Other rules
 - A cone's half-angle is above 0 and below 180 degrees, and the rate is at least 0.000001 degrees a
@@ -48,16 +50,10 @@ SPEC.md is a short brief, so these were decided without the team.
 - The start, the targets and the safe direction are printed with all their digits, and never rounded.
 - A safe direction inside a cone isn't an error. It only blocks the old module's detours.
 - Without an acceleration, the plan uses the old turn if it's no longer than the searched one.
-- A turn may not measure longer or slower than the old one, even by a rounding error. Between exactly
-  opposite stops, every route with one waypoint is 180 degrees, and once in several thousand such
-  turns the old one happens to measure least. It's then kept, even if it's more than 2% slower.
-  For the same reason, about one such turn in 500 that needs rerouting is marked instead.
 - The old total and the saving leave out the turns that the old module can't make.
 - A mission with no targets has an empty plan, unless its start is inside a cone.
 - With an acceleration, a turn is never slower than the route that it would take without one, flown
-  with its stops. Among up to five cones, it takes at most 2% more time than any allowed route that
-  has two waypoints or fewer and keeps 0.01 degrees from every edge. A route that's longer than a
-  valid old turn isn't allowed, however quick it is.
+  with its stops. A route that's longer than a valid old turn isn't allowed, however quick it is.
 - With an acceleration, a waypoint gets up to ten places if four can't keep its route allowed, as
   when an arc of nearly 180 degrees is aimed through a narrow gap.
 - An acceleration doesn't change which turns get "no clear route".
@@ -66,6 +62,8 @@ SPEC.md is a short brief, so these were decided without the team.
 - A turn that's rerouted for the margin follows the rules above as if every cone were that much
   wider, but is still held to the old turn among the real cones. Where a gap or a notch between the
   wider cones is too thin, it goes round, or else keeps its route and is marked.
+- If the usual waypoints only just lose to the old turn, a rerouted turn follows the wider cones more
+  closely, and may have up to eight times as many.
 - A stop that's right on the margin, or within its 0.000001 degrees, doesn't prevent rerouting.
 - A turn that can't keep the whole margin from every cone isn't moved to keep part of it.
 - The mark goes by the true clearance, so with a margin of 2, a line may say 2.0000 and be marked.
