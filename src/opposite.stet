@@ -51,9 +51,11 @@ fn open_bearings(start: Circle, cones: [Cone]) -> List<(F64, F64)> {
   shadows = cones.map(cone => shadow(start, cone)).sorted_by(((low, _)) => low)
   last = shadows.map(((_, high)) => high).max() else return [(0.0, 360.0)]
 
+  // The shadows at each end of the list may reach round to the other.
   var gaps = List<(F64, F64)>(), shaded_to = last - 360.0
   for (low, high) in shadows {
-    if shaded_to < low { gaps.push((shaded_to, low)) }
+    open_to = min(low, shadows[0].0 + 360.0)
+    if shaded_to < open_to { gaps.push((shaded_to, open_to)) }
     shaded_to = max(shaded_to, high)
   }
 
