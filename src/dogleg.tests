@@ -46,6 +46,12 @@ test "opposite stops get the longest arc, though every route ties with the old o
   (from, safe) = (random_direction(edit rng), random_direction(edit rng))
   to = at((from.ra + 180.0).floor_mod(360.0), -from.dec)
   route = only_turn([], from, safe, to, sluggish).route
+  if route == Route(from, [safe], to) {
+    // That's only allowed if rounding makes it measure less than the quick routes.
+    hops = List.filled_by(1000, _ => moved(from, 360.0 * rng.float(), 0.1 + 0.01 * rng.float()))
+    if hops.all(hop => route.angle() < Route(from, [hop], to).angle()) { return }
+  }
+
   expect sluggish.route_seconds(route) <= 1.002 * (179.9.sqrt() + 0.1.sqrt())
 }
 
