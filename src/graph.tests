@@ -1,4 +1,5 @@
 import random
+import ./circle { standoff }
 import ./samples { any_scale, arc, moved, random_cone, random_direction, stop_beside }
 import ./search
 
@@ -24,7 +25,9 @@ fn expect_no_loss(cones: [Cone], from: sky.Direction, to: sky.Direction) {
   crowd = cones + List.filled(few_cones, cones[0])  // With fewer, no arc would be left out.
   angle = search.shortest(crowd, points, from, to)?.angle() else F64.infinity()
   whole = search.shortest(cones, points.map(point => Waypoint(point.direction)), from, to)
-  expect angle <= 1.001 * (whole?.angle() else F64.infinity())
+
+  // Among tiny cones, a route may save a part of the standoff by using another cone's corner.
+  expect angle <= 1.001 * (whole?.angle() else F64.infinity()) + standoff
 }
 
 test "leaving out the arcs that head into a corner's cone loses no short route" (seed: u64) {
