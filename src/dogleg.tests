@@ -1,42 +1,23 @@
 import random
-import ./mission { Mission }
-import ./planner { Turn }
-import ./samples { at, cone, mission_of, moved, random_direction }
-import ./sky { Direction }
-
-// An arc of d degrees takes the square root of d, in seconds.
-const sluggish = Motion { rate: 100.0, acceleration: 4.0 }
-
-fn only_turn(
-  cones: [Cone],
-  from: Direction,
-  safe: Direction,
-  to: Direction,
-  motion: Motion,
-) -> Turn {
-  planner.plan(Mission {
-    ..mission_of(cones, from, [to]),
-    safe,
-    degrees_per_second: motion.rate,
-    degrees_per_second_squared: motion.acceleration,
-  })[0]
+import ./samples {
+  at, cone, example_cones, fomalhaut, moved, only_turn, opposite_of, random_direction, sluggish,
+  spica,
 }
 
 test "Spica to Fomalhaut takes one waypoint, and under 359 s" {
-  cones = [cone(288.4, -22.4, 45.0), cone(250.0, -26.0, 15.0), cone(100.0, -35.0, 68.0)]
-  (spica, pole, fomalhaut) = (at(201.2983, -11.1613), at(0.0, 90.0), at(344.4127, -29.6222))
   motion = Motion { rate: 0.5, acceleration: 0.01 }
-  steady = only_turn(cones, spica, pole, fomalhaut, Motion { ..motion, acceleration: none })
+  steady =
+    only_turn(example_cones, spica, fomalhaut, motion: Motion { ..motion, acceleration: none })
   expect motion.route_seconds(steady.route).to_fixed(2) == "514.32"
   expect steady.old_route is some(detour) and motion.route_seconds(detour).to_fixed(2) == "541.57"
 
-  route = only_turn(cones, spica, pole, fomalhaut, motion).route
+  route = only_turn(example_cones, spica, fomalhaut, motion: motion).route
   expect route.points.size == 3 and motion.route_seconds(route) < 359.0
 }
 
 test "a small cone is passed by a long arc and a short one, as far as the old angle allows" {
   (safe, seconds) = each((at(0.0, 90.0), 11.14), (at(50.0, 4.0), 11.8), (at(50.0, 1.5), 13.9))
-  turn = only_turn([cone(50.0, 0.0, 1.0)], at(0.0, 0.0), safe, at(100.0, 0.0), sluggish)
+  turn = only_turn([cone(50.0, 0.0, 1.0)], at(0.0, 0.0), at(100.0, 0.0), safe, sluggish)
   expect sluggish.route_seconds(turn.route) < seconds
   expect turn.old_route is some(detour) and turn.route.angle() <= detour.angle()
 }
@@ -44,8 +25,8 @@ test "a small cone is passed by a long arc and a short one, as far as the old an
 test "opposite stops get the longest arc, though every route ties with the old one" (seed: u64) {
   var rng = random.new(seed)
   (from, safe) = (random_direction(edit rng), random_direction(edit rng))
-  to = at((from.ra + 180.0).floor_mod(360.0), -from.dec)
-  route = only_turn([], from, safe, to, sluggish).route
+  to = opposite_of(from)
+  route = only_turn([], from, to, safe, sluggish).route
   if route == Route(from, [safe], to) {
     // That's only allowed if rounding makes it measure less than the quick routes.
     hops = List.filled_by(1000, _ => moved(from, 360.0 * rng.float(), 0.1 + 0.01 * rng.float()))
@@ -63,22 +44,22 @@ test "an arc of nearly 180 degrees is aimed through a narrow gap" {
   })
 
   cones = walls + [Cone { name: "Earth", axis: moved(gap, 0.0, 180.0), half_angle: 80.0 }]
-  route = only_turn(cones, from, cones[0].axis, to, sluggish).route
+  route = only_turn(cones, from, to, cones[0].axis, sluggish).route
   expect sluggish.route_seconds(route) <= 1.002 * (179.9.sqrt() + 0.1.sqrt())
 }
 
 test "a cone that no lane is rolled round still blocks one" {
   (from, to) = (at(0.0, 0.0), at(100.0, 0.0))
   crowd = List.filled_by(most_circles, i => cone(50.0, -0.1 * F64(i), 5.0))
-  waypoint = only_turn(crowd, from, from, to, sluggish).route.points[1]
+  waypoint = only_turn(crowd, from, to, safe: from, motion: sluggish).route.points[1]
   cones = crowd + [cone(waypoint.ra, waypoint.dec, 0.5)]
-  route = only_turn(cones, from, from, to, sluggish).route
+  route = only_turn(cones, from, to, safe: from, motion: sluggish).route
   expect route.points.size == 3 and route.is_clear(cones)
 }
 
 test "where rounding makes the old turn measure shortest, it's kept" {
   (from, safe, to) = (at(245.0, -1.0), at(33.3, 12.0), at(65.0, 1.0))
-  route = only_turn([], from, safe, to, sluggish).route
+  route = only_turn([], from, to, safe, sluggish).route
   expect route == Route(from, [safe], to) and route.angle() < 180.0
 }
 
@@ -89,6 +70,6 @@ test "in a nearly straight band, two hops across it beat one waypoint halfway" {
   known = Route(from, [at(296.33, -29.93), at(207.99, -76.313)], to)
   expect cones.all(near => routing.least_gap(known.arcs(), near) >= 0.01)
 
-  route = only_turn(cones, from, cones[0].axis, to, motion).route
+  route = only_turn(cones, from, to, cones[0].axis, motion).route
   expect motion.route_seconds(route) <= 1.02 * motion.route_seconds(known)
 }

@@ -1,8 +1,5 @@
-import ./samples { at, cone, direction_of, moved }
+import ./samples { at, cone, direction_of, moved, sluggish }
 import ./sky { Cone, Direction }
-
-// An arc of d degrees takes the square root of d, in seconds.
-const sluggish = Motion { rate: 100.0, acceleration: 4.0 }
 
 // The lane is the equator, through a right ascension of 50. Rays go north, east, south and west.
 fn along_equator(from: Direction, to: Direction, cones: [Cone], longest: F64 = 1000.0) -> Sketch {

@@ -2,11 +2,10 @@
 import json
 import server/scenarios { CommandResult, run_command }
 import ./mission { Target }
-import ./samples { at, cone, mission_of }
+import ./samples { at, cone, east, equator_belt, mission_of, opposite_of, sun, west }
 import ./sky { Cone, Direction }
 
-const sun = cone(90.0, 0.0, 30.0)
-const short_hop = mission_of([sun], at(40.0, 0.0), [at(10.0, 0.0)])
+const short_hop = mission_of([sun], west, [at(10.0, 0.0)])
 
 fn with_tool(scene: fn()) {
   scenarios.run(main, autostart: false, files: [("hop.json", json.encode(short_hop))], scene)
@@ -34,7 +33,7 @@ test "a mission is read from a file or from standard input" with scenarios {
 }
 
 test "targets inside a cone are refused, and no part of the plan is printed" with scenarios {
-  mission = mission_of([sun], at(40.0, 0.0), [at(10.0, 0.0), at(90.0, 0.0), at(120.0, 0.0)])
+  mission = mission_of([sun], west, [at(10.0, 0.0), at(90.0, 0.0), at(120.0, 0.0)])
   with_tool(() => {
     expect run_command("", input: json.encode(mission)) == CommandResult {
       exit_code: 1,
@@ -44,8 +43,7 @@ test "targets inside a cone are refused, and no part of the plan is printed" wit
 }
 
 test "a target that can't be reached is refused" with scenarios {
-  belt = List.filled_by(6, i => cone(60.0 * F64(i), 0.0, 31.0))
-  mission = mission_of(belt, at(0.0, 50.0), [at(0.0, -50.0)])
+  mission = mission_of(equator_belt(31.0), at(0.0, 50.0), [at(0.0, -50.0)])
   with_tool(() => {
     expect run_command("", input: json.encode(mission)) == CommandResult {
       exit_code: 1,
@@ -336,8 +334,7 @@ test "a target inside a cone is refused ahead of an earlier missed deadline" wit
 }
 
 test "a turn with no route is refused ahead of an earlier missed deadline" with scenarios {
-  belt = List.filled_by(6, i => cone(60.0 * F64(i), 0.0, 31.0))
-  var mission = mission_of(belt, at(0.0, 50.0), [at(90.0, 50.0), at(0.0, -50.0)])
+  var mission = mission_of(equator_belt(31.0), at(0.0, 50.0), [at(90.0, 50.0), at(0.0, -50.0)])
   mission.targets[0].finish_by = 0.0
   stderr = "sunturn: refused: found no clear route from T1 to T2\n"
   expect_result(json.encode(mission), CommandResult { exit_code: 1, stderr })
@@ -523,7 +520,7 @@ test "a margin that's out of range is bad input" with scenarios {
 }
 
 test "the margin isn't given up to meet a deadline" with scenarios {
-  var mission = mission_of([sun], at(40.0, 0.0), [at(140.0, 0.0)])
+  var mission = mission_of([sun], west, [east])
   mission.targets[0].finish_by = 57.0
   careful = Mission { ..mission, margin_degrees: 2.0 }
   stderr = "sunturn: refused: T1 would finish at 57.50 s, after its deadline of 57.00 s\n"
@@ -541,11 +538,10 @@ fn mission_in_band(
   to: Direction,
   finish_by: F64,
 ) -> Mission {
-  outer = cone((inner.axis.ra + 180.0).floor_mod(360.0), -inner.axis.dec, back)
   Mission {
     degrees_per_second: 0.5,
     degrees_per_second_squared: 0.005,
-    cones: [inner, Cone { ..outer, name: "Back" }],
+    cones: [inner, Cone { name: "Back", axis: opposite_of(inner.axis), half_angle: back }],
     safe: inner.axis,
     start: from,
     targets: [

@@ -1,12 +1,11 @@
 // These tests call the real C code, in its sandbox.
-import ./samples { arc, at, cone }
+import ./samples { arc, at, cone, sun }
 
 fn is_clear(cones: [Cone], from: Direction, to: Direction) -> Bool {
   OldModule.check_arcs(cones, [arc(from, to)])[0]
 }
 
 test "an arc is blocked between two ends that are clear" {
-  sun = cone(90.0, 0.0, 30.0)
   arcs = [
     arc(at(40.0, 0.0), at(140.0, 0.0)),
     arc(at(140.0, 0.0), at(40.0, 0.0)),
@@ -20,7 +19,7 @@ test "an arc is blocked between two ends that are clear" {
 test "an arc that touches a cone's edge is blocked" {
   expect not is_clear([cone(90.0, 30.0, 30.0)], at(40.0, 0.0), at(140.0, 0.0))
   expect is_clear([cone(90.0, 30.0, 29.999999)], at(40.0, 0.0), at(140.0, 0.0))
-  expect not is_clear([cone(90.0, 0.0, 30.0)], at(60.0, 0.0), at(60.0, 0.0))
+  expect not is_clear([sun], at(60.0, 0.0), at(60.0, 0.0))
 }
 
 test "a cone may be tiny, or wider than a hemisphere" {
@@ -36,7 +35,6 @@ test "no arc joins opposite directions" {
 }
 
 test "a turn is direct, or goes through the safe direction, or is blocked" {
-  sun = cone(90.0, 0.0, 30.0)
   (safe, from, to) = (at(0.0, 90.0), at(40.0, 0.0), at(140.0, 0.0))
   expect OldModule.turn([sun], safe, from, at(10.0, 0.0)) == :direct
   expect OldModule.turn([sun], safe, from, to) == :detour

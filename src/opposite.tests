@@ -1,11 +1,11 @@
 import random
 import ./routing
-import ./samples { at, cone, moved, random_cone, random_direction }
+import ./samples { at, cone, moved, opposite_of, random_cone, random_direction }
 
 test "a bearing is open exactly if the half circle that way stands off every cone" (seed: u64) {
   var rng = random.new(seed)
   from = random_direction(edit rng)
-  to = at((from.ra + 180.0).floor_mod(360.0), -from.dec)
+  to = opposite_of(from)
   var cones = List.filled_by(rng.below(8), _ => random_cone(edit rng, 50.0))
   cones.retain(near => min(near.gap_to(from), near.gap_to(to)) > standoff)
 

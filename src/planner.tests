@@ -1,12 +1,9 @@
 import random
 import ./samples {
-  arc, at, cone, mission_of, moved, random_cone, random_direction, sampled_clearance,
+  arc, at, cone, east, equator_belt, mission_of, moved, only_turn, opposite_of, random_cone,
+  random_direction, sampled_clearance, sun, west,
 }
 import ./taut
-
-const sun = cone(90.0, 0.0, 30.0)
-const west = at(40.0, 0.0)
-const east = at(140.0, 0.0)
 
 test "targets are visited in the given order, even if it isn't the shortest or it repeats" {
   (near, far) = (at(30.0, 0.0), at(0.0, 0.0))
@@ -18,7 +15,7 @@ test "targets are visited in the given order, even if it isn't the shortest or i
 
 test "each turn is compared with the old module's, through the mission's safe direction" {
   (safe, near, hidden) = (at(90.0, -80.0), at(30.0, 0.0), at(70.0, 30.0))
-  turns = plan(Mission { ..mission_of([sun], west, [near, east, hidden]), safe })
+  turns = plan(mission_of([sun], west, [near, east, hidden], safe))
   expect turns[0].old_route == Route(west, [], near)
   expect turns[1].old_route == Route(near, [safe], east)
   expect turns[2].old_route is none
@@ -38,7 +35,7 @@ test "every stop that's inside a cone is named" {
 }
 
 test "a target that's walled off has no route" {
-  belt = List.filled_by(6, i => cone(60.0 * F64(i), 0.0, 31.0))
+  belt = equator_belt(31.0)
   expect plan(mission_of(belt, at(0.0, 50.0), [at(90.0, 50.0), at(0.0, -50.0)])) fails :no_route(
     "T1",
     "T2",
@@ -63,13 +60,9 @@ test "a searched route that the C module wrongly passes is refused" {
   expect plan(mission_of([sun], west, [east])) fails :checks_disagree("start", "T1")
 }
 
-fn only_turn(cones: [Cone], from: Direction, to: Direction) -> Turn {
-  plan(mission_of(cones, from, [to]))[0]
-}
-
 test "the old detour is kept if the waypoints do no better" {
   (from, safe, to) = (at(0.0, 0.0), at(60.0, 0.00051), at(120.0, 0.0))
-  turn = plan(Mission { ..mission_of([cone(60.0, 0.0, 0.0005)], from, [to]), safe })[0]
+  turn = only_turn([cone(60.0, 0.0, 0.0005)], from, to, safe)
   expect turn.route == Route(from, [safe], to)
 }
 
@@ -83,7 +76,7 @@ test "the old detour is kept if the search finds nothing" {
   ]
   (from, safe, to) = (moved(slit, 7.0, 40.0), moved(slit, 187.0, 20.0), moved(slit, 172.0, 60.0))
   expect routing.propose(belt, from, to) is none
-  expect plan(Mission { ..mission_of(belt, from, [to]), safe })[0].route == Route(from, [safe], to)
+  expect only_turn(belt, from, to, safe).route == Route(from, [safe], to)
 }
 
 test "a turn is found when the safe direction is forbidden" {
@@ -93,7 +86,7 @@ test "a turn is found when the safe direction is forbidden" {
 
 test "opposite directions are joined through a waypoint" {
   from = at(each(0.0, 90.0, 33.0), each(0.0, 90.0, 20.0))
-  route = only_turn([], from, at(from.ra + 180.0, -from.dec)).route
+  route = only_turn([], from, opposite_of(from)).route
   expect route.points.size > 2 and route.angle().is_near(180.0, 1e-9)
 }
 
@@ -163,7 +156,7 @@ test "an odd mission is planned or refused, and the two checks never disagree" (
   stops: (Direction, Direction),
   safe: Direction,
 ) {
-  mission = Mission { ..mission_of([cones.0, cones.1], stops.0, [stops.1]), safe }
+  mission = mission_of([cones.0, cones.1], stops.0, [stops.1], safe)
   turns = plan(mission) catch refusal {
     expect refusal is not :checks_disagree(_, _)
     return
@@ -182,7 +175,7 @@ test "with an acceleration, a detour makes fewer stops" {
 
 test "an old detour that's as quick as can be is kept, though a shorter route was found" {
   (from, safe, to) = (at(0.0, 0.0), at(45.0, 35.2644), at(90.0, 0.0))
-  var mission = Mission { ..mission_of([cone(45.0, 0.0, 30.0)], from, [to]), safe }
+  var mission = mission_of([cone(45.0, 0.0, 30.0)], from, [to], safe)
   shortest = plan(mission)[0].route
   mission.degrees_per_second_squared = 0.1
   turn = plan(mission)[0]
@@ -194,12 +187,8 @@ test "an odd mission is planned with any acceleration, exactly if it is with non
   stops: (Direction, Direction, Direction),
   motion: Motion,
 ) {
-  steady = Mission { ..mission_of([cones.0, cones.1], stops.0, [stops.1]), safe: stops.2 }
-  mission = Mission {
-    ..steady,
-    degrees_per_second: motion.rate,
-    degrees_per_second_squared: motion.acceleration,
-  }
+  steady = mission_of([cones.0, cones.1], stops.0, [stops.1], safe: stops.2)
+  mission = mission_of([cones.0, cones.1], stops.0, [stops.1], safe: stops.2, motion: motion)
 
   _ = plan(steady) catch refusal {
     _ = plan(mission) catch again {

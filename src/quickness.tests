@@ -10,7 +10,8 @@ import ./samples {
 }
 import ./sky { Cone, Direction }
 
-const margin = 0.01
+// The 2% is only promised against routes that keep this far from every edge.
+const room = 0.01
 
 fn flying_time(route: Route, mission: Mission) -> F64 {
   (v, a) = (mission.degrees_per_second, mission.degrees_per_second_squared else panic("it's given"))
@@ -29,7 +30,7 @@ fn score(via: [Direction], mission: Mission, longest: F64) -> (F64, F64) {
   var fault = max(route.angle() - longest, 0.0)
   for arc in route.arcs() {
     fault += max(arc.from.angle_to(arc.to) - 179.9, 0.0)
-    for cone in mission.cones { fault += max(margin - clearance.between(arc, cone), 0.0) }
+    for cone in mission.cones { fault += max(room - clearance.between(arc, cone), 0.0) }
   }
 
   (fault, flying_time(route, mission))
@@ -85,9 +86,9 @@ test "a turn among as many as five cones is quick" (seed: u64) {
   var rng = random.new(seed)
   cones =
     List.filled_by(1 + rng.below(5), i => random_cone(edit rng, if i == 0 { 110.0 } else { 40.0 }))
-  (from, to) = (stop_beside(edit rng, cones, margin), stop_beside(edit rng, cones, margin))
+  (from, to) = (stop_beside(edit rng, cones, room), stop_beside(edit rng, cones, room))
   safe = random_direction(edit rng)
-  expect_quick(edit rng, Mission { ..mission_of(cones, from, [to]), safe }, [safe])
+  expect_quick(edit rng, mission_of(cones, from, [to], safe), [safe])
 }
 
 // Returns up to five cones that all but touch a route, often from both sides of one place.
@@ -100,10 +101,10 @@ fn cones_hugging(edit rng: random.Rng, route: Route) -> List<Cone> {
     place = arc.from.vector().mix(arc.to.vector(), rng.float()).normalize() else continue
     for side in [-1.0, 1.0] {
       half_angle = any_scale(edit rng, 1.0, 89.0)
-      apart = (half_angle + any_scale(edit rng, 1.01 * margin, 0.3)).to_radians()
+      apart = (half_angle + any_scale(edit rng, 1.01 * room, 0.3)).to_radians()
       axis = direction_of(place * apart.cos() + pole * (side * apart.sin()))
       cone = Cone { name: "Sun", axis, half_angle }
-      if cones.size < 5 and arcs.all(other => clearance.between(other, cone) >= margin) {
+      if cones.size < 5 and arcs.all(other => clearance.between(other, cone) >= room) {
         cones.push(cone)
       }
     }
@@ -122,7 +123,7 @@ test "a turn is as quick as a route that was drawn first, and then hemmed in" (s
   }
 
   cones = cones_hugging(edit rng, Route { points })
-  steady = Mission { ..mission_of(cones, points[0], points.last_items(1)), safe: points[1] }
+  steady = mission_of(cones, points[0], points.last_items(1), safe: points[1])
   expect_quick(edit rng, steady, points[1..points.size - 1])
 }
 
@@ -137,9 +138,9 @@ test "a turn past small cones is quick, even if the old turn is hardly longer" (
     Cone { name: "Star", axis: moved(on_the_way, 360.0 * rng.float(), half_angle), half_angle }
   })
 
-  cones.retain(cone => min(cone.gap_to(from), cone.gap_to(to)) >= margin)
+  cones.retain(cone => min(cone.gap_to(from), cone.gap_to(to)) >= room)
   safe = moved(moved(from, bearing, angle / 2.0), 360.0 * rng.float(), angle * 0.3 * rng.float())
-  expect_quick(edit rng, Mission { ..mission_of(cones, from, [to]), safe }, [safe])
+  expect_quick(edit rng, mission_of(cones, from, [to], safe), [safe])
 }
 
 // Returns how far round a circle one of its tangents gets, on the way out to `distance` from its
@@ -166,8 +167,8 @@ test "a turn along a narrow band is as quick as a route that was drawn there" (s
   })
 
   cones = [
-    Cone { name: "Sun", axis, half_angle: inner - 1.01 * margin },
-    Cone { name: "Back", axis: moved(axis, 0.0, 180.0), half_angle: 180.0 - outer - 1.01 * margin },
+    Cone { name: "Sun", axis, half_angle: inner - 1.01 * room },
+    Cone { name: "Back", axis: moved(axis, 0.0, 180.0), half_angle: 180.0 - outer - 1.01 * room },
   ]
-  expect_quick(edit rng, Mission { ..mission_of(cones, stops[0], stops[1..]), safe: axis }, via)
+  expect_quick(edit rng, mission_of(cones, stops[0], stops[1..], safe: axis), via)
 }

@@ -8,20 +8,17 @@ import ./old_module { OldModule }
 import ./planner { plan }
 import ./route { Route }
 import ./samples {
-  any_scale, at, cone, direction_of, mission_of, moved, random_cone, random_direction,
-  sampled_clearance, stop_beside,
+  any_scale, at, cone, direction_of, east, equator_belt, example_cones, fomalhaut, mission_of,
+  moved, opposite_of, random_cone, random_direction, sampled_clearance, spica, stop_beside, sun,
+  west,
 }
 import ./sky { Cone, Direction }
 import ./taut
 
-const sun = cone(90.0, 0.0, 30.0)
-const west = at(40.0, 0.0)
-const east = at(140.0, 0.0)
-
 const accelerations: List<Acceleration?> = [none, 0.01]
 
 // The margin is 2 degrees. A test that calls this runs both with and without an acceleration.
-fn one_turn(cones: [Cone], from: Direction, to: Direction) -> Mission {
+fn margin_mission(cones: [Cone], from: Direction, to: Direction) -> Mission {
   Mission {
     ..mission_of(cones, from, [to]),
     margin_degrees: 2.0,
@@ -41,39 +38,38 @@ fn wider_by(degrees: F64, cones: [Cone]) -> List<Cone> {
 }
 
 test "Spica to Fomalhaut clears the Sun by 2 degrees, in under 130.6" {
-  cones = [cone(288.4, -22.4, 45.0), cone(250.0, -26.0, 15.0), cone(100.0, -35.0, 68.0)]
-  mission = one_turn(cones, at(201.2983, -11.1613), at(344.4127, -29.6222))
+  mission = margin_mission(example_cones, spica, fomalhaut)
   route = plan(Mission { ..mission, degrees_per_second: 0.5 })[0].route
-  expect least_gap(route, cones) >= 2.0 and route.angle() < 130.6
+  expect least_gap(route, example_cones) >= 2.0 and route.angle() < 130.6
 }
 
 test "a turn is rerouted to a target that only just keeps the margin" {
   to = at(each(122.0, 121.999_999_5, 121.999_999_01), 0.0)
-  expect least_gap(plan(one_turn([sun], west, to))[0].route, [sun]) >= 1.999_999
+  expect least_gap(plan(margin_mission([sun], west, to))[0].route, [sun]) >= 1.999_999
 }
 
 test "a detour to or from a stop inside the margin is unchanged" {
   near = at(each(121.0, 121.999_998_9), 0.0)
   (from, to) = each((west, near), (near, west))
-  mission = one_turn([sun], from, to)
+  mission = margin_mission([sun], from, to)
   expect plan(mission) == plan(without_margin(mission))
 }
 
 test "a turn goes round a gap that the margin closes" {
   cones = [cone(90.0, 21.0, 20.0), cone(90.0, -21.0, 20.0)]
-  mission = one_turn(cones, west, at(140.0, 10.0))
+  mission = margin_mission(cones, west, at(140.0, 10.0))
   expect least_gap(plan(without_margin(mission))[0].route, cones[1..]) < 2.0
   expect least_gap(plan(mission)[0].route, cones) >= 2.0
 }
 
 test "a turn is unchanged if the margin closes every gap" {
-  belt = List.filled_by(6, i => cone(60.0 * F64(i), 0.0, 29.0))
-  mission = one_turn(belt, at(0.0, 50.0), at(0.0, -50.0))
+  mission = margin_mission(equator_belt(29.0), at(0.0, 50.0), at(0.0, -50.0))
   expect plan(mission) == plan(without_margin(mission))
 }
 
 test "a direct arc through the margin is kept, since any detour is longer than the old turn" {
-  expect plan(one_turn([cone(90.0, 31.0, 30.0)], west, east))[0].route == Route(west, [], east)
+  expect plan(margin_mission([cone(90.0, 31.0, 30.0)], west, east))[0].route
+    == Route(west, [], east)
 }
 
 // This old detour is 115.2 degrees, and passes 0.06 from the Sun. Keeping 2 degrees away takes
@@ -81,12 +77,12 @@ test "a direct arc through the margin is kept, since any detour is longer than t
 const tight_safe = at(90.0, 33.5)
 
 test "a turn is unchanged if keeping the margin is longer than the old detour" {
-  mission = Mission { ..one_turn([sun], west, east), safe: tight_safe, margin_degrees: 3.0 }
+  mission = Mission { ..margin_mission([sun], west, east), safe: tight_safe, margin_degrees: 3.0 }
   expect plan(mission) == plan(without_margin(mission))
 }
 
 test "a route that's just shorter than the old detour is taken, unless it's slower" {
-  mission = Mission { ..one_turn([sun], west, east), safe: tight_safe }
+  mission = Mission { ..margin_mission([sun], west, east), safe: tight_safe }
   if mission.degrees_per_second_squared is none {
     expect least_gap(plan(mission)[0].route, [sun]) >= 2.0
   } else {
@@ -101,7 +97,7 @@ test "between opposite stops, the margin isn't lost to an old detour that only t
     cone(from.ra + 270.0, 59.0, 30.5),
     cone(from.ra + 90.0, 0.0, 35.0),
   ]
-  var mission = one_turn(cones, from, at(from.ra + 180.0, -7.0))
+  var mission = margin_mission(cones, from, opposite_of(from))
 
   // At this rate every arc reaches full speed, so the times tie too.
   mission.degrees_per_second = 0.01
@@ -111,7 +107,7 @@ test "between opposite stops, the margin isn't lost to an old detour that only t
 }
 
 test "a rerouting that the C module wrongly passes is dropped, and the mission isn't refused" {
-  mission = one_turn([sun], west, east)
+  mission = margin_mission([sun], west, east)
   plain = plan(without_margin(mission))
   for answer in OldModule.check_arcs.calls.filter_map(call => call.result) {
     OldModule.check_arcs.answer_next(answer)
@@ -130,7 +126,7 @@ test "a turn is rerouted as well as among wider cones, unless it needn't or must
   wider = wider_by(margin_degrees, cones)
   (from, to) = (stop_beside(edit rng, wider, 0.01), stop_beside(edit rng, wider, 0.01))
   safe = stop_beside(edit rng, cones, 0.01)
-  mission = Mission { ..one_turn(cones, from, to), margin_degrees, safe }
+  mission = Mission { ..margin_mission(cones, from, to), margin_degrees, safe }
 
   if not taut.least_angle(cones, from, to).is_finite() { return }  // It's walled off already.
 
@@ -165,10 +161,7 @@ test "an odd mission is planned with any margin, exactly if it is with none" (
   margin_degrees: Margin,
 ) {
   mission = Mission {
-    ..mission_of([cones.0, cones.1], stops.0, [stops.1]),
-    safe: stops.2,
-    degrees_per_second: motion.rate,
-    degrees_per_second_squared: motion.acceleration,
+    ..mission_of([cones.0, cones.1], stops.0, [stops.1], safe: stops.2, motion: motion),
     margin_degrees,
   }
 
@@ -273,12 +266,12 @@ test "between opposite stops, a turn does as well as the routes that tie with th
 ) {
   var rng = random.new(seed)
   (from, bearing) = (random_direction(edit rng), 360.0 * rng.float())
-  to = at((from.ra + 180.0).floor_mod(360.0), -from.dec)
+  to = opposite_of(from)
   margin_degrees = each(0.0, 5.0)
   walls = corridor(edit rng, from, bearing)
   cones = wider_by(-margin_degrees, walls.first_items(each(1, 3)))
   safe = moved(from, bearing + 8.0 * (rng.float() - 0.5), 1.0 + 178.0 * rng.float())
-  mission = Mission { ..one_turn(cones, from, to), margin_degrees, safe }
+  mission = Mission { ..margin_mission(cones, from, to), margin_degrees, safe }
 
   (turn, motion) = (plan(mission)[0], mission.motion())
   detour = turn.old_route else return

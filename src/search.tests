@@ -1,6 +1,6 @@
 import random
 import ./clearance
-import ./samples { arc, at, cone, random_cone, random_direction }
+import ./samples { arc, at, cone, random_cone, random_direction, sun }
 
 fn shortest_via(cones: [Cone], points: [Direction], from: Direction, to: Direction) -> Route? {
   shortest(cones, points.map(point => Waypoint(point)), from, to)
@@ -8,13 +8,12 @@ fn shortest_via(cones: [Cone], points: [Direction], from: Direction, to: Directi
 
 test "a clear arc needs no waypoint, even one that's on it" {
   (from, to) = (at(0.0, 0.0), at(50.0, 0.0))
-  expect shortest_via([cone(90.0, 0.0, 30.0)], [at(20.0, 0.0)], from, to) == Route(from, [], to)
+  expect shortest_via([sun], [at(20.0, 0.0)], from, to) == Route(from, [], to)
 }
 
 test "two waypoints are used if they're shorter than one" {
   (from, to) = (at(40.0, 0.0), at(140.0, 0.0))
   (pole, first, second) = (at(0.0, 90.0), at(70.0, 32.0), at(110.0, 32.0))
-  sun = cone(90.0, 0.0, 30.0)
   expect shortest_via([sun], [pole, second, first], from, to) == Route(from, [first, second], to)
   expect shortest_via([sun], [pole, first], from, to) == Route(from, [pole], to)
   expect shortest_via([sun], [first], from, to) is none

@@ -10,8 +10,7 @@ import ./taut
 // The safe direction is forbidden, so the old detour can't hide a search that failed.
 fn expect_short(cones: [Cone], from: Direction, to: Direction) {
   least = taut.least_angle(cones, from, to)
-  var mission = mission_of(cones, from, [to])
-  mission.safe = cones[0].axis
+  mission = mission_of(cones, from, [to], safe: cones[0].axis)
   if least.is_finite() {
     angle = planner.plan(mission)[0].route.angle()
     expect least - 1e-6 <= angle <= least * 1.005 + standoff_cost(cones, [from, to])
