@@ -13,6 +13,8 @@ pub fn cone(ra: F64, dec: F64, half_angle: F64) -> Cone {
   Cone { name: "Sun", axis: at(ra, dec), half_angle }
 }
 
+pub fn target(name: Str, ra: F64, dec: F64) -> Target { Target { name, direction: at(ra, dec) } }
+
 // The Sun is in the way of the direct arc between these two stops.
 pub const sun = cone(90.0, 0.0, 30.0)
 pub const west = at(40.0, 0.0)
