@@ -2,7 +2,7 @@
 // reading a mission, mostly from JSON as a user writes it. main_routes.tests, main_timetable.tests
 // and main_margin.tests are about the answers, and build their missions.
 import json
-import server/scenarios { CommandResult, run_command }
+import server/scenarios { CommandResult, run_command, write_file }
 import ./samples { at, mission_of, sun, west }
 
 pub const short_hop = mission_of([sun], west, [at(10.0, 0.0)])
@@ -49,6 +49,56 @@ test "a mission is read from a file or from standard input" with scenarios {
   with_tool(() => {
     expect run_command("hop.json") == CommandResult { stdout }
     expect run_command("", input: json.encode(short_hop)) == CommandResult { stdout }
+  })
+}
+
+test "a detour is printed with its waypoints" with scenarios {
+  input = """
+    \{
+      "degrees_per_second": 0.5,
+      "cones": [
+        \{"name": "Sun", "axis": \{"ra": 288.4, "dec": -22.4}, "half_angle": 45},
+        \{"name": "Moon", "axis": \{"ra": 250.0, "dec": -26.0}, "half_angle": 15},
+        \{"name": "Earth", "axis": \{"ra": 100.0, "dec": -35.0}, "half_angle": 68}
+      ],
+      "safe": \{"ra": 0, "dec": 90},
+      "start": \{"ra": 213.9153, "dec": 19.1824},
+      "targets": [
+        \{"name": "Spica", "direction": \{"ra": 201.2983, "dec": -11.1613}},
+        \{"name": "Fomalhaut", "direction": \{"ra": 344.4127, "dec": -29.6222}}
+      ]
+    }
+    """
+  stdout = """
+    Turn 1: start to Spica
+      time (s)  RA (deg)  Dec (deg)
+          0.00  213.9153    19.1824  start
+         65.59  201.2983   -11.1613  Spica
+    New turn:  32.79 deg in 65.59 s
+    Old turn:  32.79 deg in 65.59 s, direct
+    Clearance: 24.6608 deg from the edge of Earth
+
+    Turn 2: Spica to Fomalhaut
+      time (s)  RA (deg)  Dec (deg)
+         65.59  201.2983   -11.1613  Spica
+        222.77  288.4000   -67.5102  (via)
+        236.93  306.0512   -66.0636  (via)
+        251.09  319.6827   -62.1834  (via)
+        265.25  328.6330   -56.7403  (via)
+        279.41  334.0175   -50.4172  (via)
+        323.84  344.4127   -29.6222  Fomalhaut
+    New turn:  129.13 deg in 258.25 s
+    Old turn:  220.78 deg in 441.57 s, through the safe direction
+    Clearance: 0.0010 deg from the edge of Sun
+
+    New total: 161.92 deg in 323.84 s
+    Old total: 253.58 deg in 507.15 s
+    Saved:     91.66 deg in 183.31 s
+
+    """
+  with_tool(() => {
+    write_file("mission.json", input)
+    expect run_command("mission.json") == CommandResult { stdout }
   })
 }
 
@@ -107,6 +157,57 @@ test "a timetable has settling, waiting and observations" with scenarios {
     Old total: 86.85 deg in 273.71 s
     Saved:     0.00 deg in 0.00 s
     Finished:  765.50 s
+
+    """
+  expect result_of(input) == CommandResult { stdout }
+}
+
+test "a timetable's detour is rerouted for the margin" with scenarios {
+  input = """
+    \{
+      "degrees_per_second": 0.5,
+      "degrees_per_second_squared": 0.01,
+      "settle_seconds": 15,
+      "margin_degrees": 2,
+      "cones": [
+        \{"name": "Sun", "axis": \{"ra": 288.4, "dec": -22.4}, "half_angle": 45},
+        \{"name": "Moon", "axis": \{"ra": 250.0, "dec": -26.0}, "half_angle": 15},
+        \{"name": "Earth", "axis": \{"ra": 100.0, "dec": -35.0}, "half_angle": 68}
+      ],
+      "safe": \{"ra": 0, "dec": 90},
+      "start": \{"ra": 213.9153, "dec": 19.1824},
+      "targets": [
+        \{"name": "Spica", "direction": \{"ra": 201.2983, "dec": -11.1613},
+          "observe_seconds": 60},
+        \{"name": "Fomalhaut", "direction": \{"ra": 344.4127, "dec": -29.6222},
+          "observe_seconds": 120, "not_before": 600, "finish_by": 900}
+      ]
+    }
+    """
+  stdout = """
+    Turn 1: start to Spica
+      time (s)  RA (deg)  Dec (deg)
+          0.00  213.9153    19.1824  start
+        115.59  201.2983   -11.1613  Spica
+    New turn:  32.79 deg in 115.59 s
+    Old turn:  32.79 deg in 115.59 s, direct
+    Clearance: 24.6608 deg from the edge of Earth
+    Observe:   from 130.59 s to 190.59 s
+
+    Turn 2: Spica to Fomalhaut
+      time (s)  RA (deg)  Dec (deg)
+        190.59  201.2983   -11.1613  Spica
+        430.25  327.6443   -63.6899  (via)
+        551.66  344.4127   -29.6222  Fomalhaut
+    New turn:  130.54 deg in 361.08 s
+    Old turn:  220.78 deg in 541.57 s, through the safe direction
+    Clearance: 2.0010 deg from the edge of Sun
+    Observe:   from 600.00 s to 720.00 s
+
+    New total: 163.33 deg in 476.66 s
+    Old total: 253.58 deg in 657.15 s
+    Saved:     90.24 deg in 180.49 s
+    Finished:  720.00 s
 
     """
   expect result_of(input) == CommandResult { stdout }
@@ -174,6 +275,26 @@ test "a margin that's out of range is bad input" with scenarios {
     }
     """
   expect_bad_input(input, `"margin_degrees": must be from 0 to 10`)
+}
+
+test "a misspelled field is bad input, and the right spelling is given" with scenarios {
+  input = """
+    \{
+      "degrees_per_second": 1,
+      "margin": 2,
+      "cones": [
+        \{"name": "Sun", "axis": \{"ra": 90, "dec": 0}, "half_angle": 30}
+      ],
+      "safe": \{"ra": 0, "dec": 90},
+      "start": \{"ra": 40, "dec": 0},
+      "targets": [
+        \{"name": "Vega", "direction": \{"ra": 10, "dec": 0}}
+      ]
+    }
+    """
+  refusal = result_of(input)
+  expect refusal.exit_code == 2 and refusal.stdout == ""
+  expect refusal.stderr.contains("margin_degrees")
 }
 
 test "a fault in the C module has an exit code of its own" {

@@ -211,6 +211,37 @@ test "a direct arc of nearly 180 degrees stays, and is marked" with scenarios {
   expect_plan(mission, stdout)
 }
 
+test "a turn between opposite stops is rerouted through a corridor" with scenarios {
+  cones = [
+    Cone { ..cone(91.1, 19.93, 45.0), name: "A" },
+    Cone { ..cone(348.9, -19.93, 45.0), name: "B" },
+    Cone { ..cone(220.0, 0.0, 80.0), name: "C" },
+  ]
+  mission = Mission {
+    ..mission_of(cones, at(0.0, 90.0), [], safe: at(41.0, 0.0)),
+    degrees_per_second: 0.5,
+    margin_degrees: 2.0,
+    targets: [target("T", 0.0, -90.0)],
+  }
+
+  stdout = """
+    Turn 1: start to T
+      time (s)  RA (deg)  Dec (deg)
+          0.00    0.0000    90.0000  start
+        180.00   40.0000     0.0000  (via)
+        360.00    0.0000   -90.0000  T
+    New turn:  180.00 deg in 360.00 s
+    Old turn:  180.00 deg in 360.00 s, through the safe direction
+    Clearance: 2.0236 deg from the edge of A
+
+    New total: 180.00 deg in 360.00 s
+    Old total: 180.00 deg in 360.00 s
+    Saved:     0.00 deg in 0.00 s
+
+    """
+  expect_plan(mission, stdout)
+}
+
 test "with a margin, only a target inside the real cone is refused" with scenarios {
   mission = mission_with_margin(2.0, [target("Vega", 54.0, 0.0), target("Deneb", 56.0, 0.0)])
   expect_refusal(mission, "Deneb is inside the Sun cone")
