@@ -11,7 +11,6 @@ import ./motion { Motion }
 import ./ray { Obstacle, Ray }
 import ./rounding { fine_places }
 import ./route { Route }
-import ./routing
 import ./sky { Cone, Direction, Vector, angle_between }
 import ./waypoints
 
@@ -27,16 +26,14 @@ const promising = 1.05
 
 // Returns a route that should beat `rival`, and turns through no more than `longest`.
 pub fn propose(rival: Route, cones: [Cone], motion: Motion, longest: F64) -> Route? {
-  claim if result is some(route) {
-    route.joins(rival.points[0], rival.points[rival.points.size - 1])
-  }
+  claim if result is some(route) { route.has_ends_of(rival) }
 
-  if rival.points.size == 2 { return none }  // Nothing is quicker than a direct arc.
+  if rival.is_direct() { return none }  // Nothing is quicker than a direct arc.
 
   // No arc can graze a cone that's as wide as a hemisphere.
-  (from, to, arcs) = (rival.points[0], rival.points[rival.points.size - 1], rival.arcs())
+  (from, to) = (rival.start(), rival.end())
   nearest_first =
-    cones.filter(cone => cone.half_angle < 90.0).sorted_by(cone => routing.least_gap(arcs, cone))
+    cones.filter(cone => cone.half_angle < 90.0).sorted_by(cone => rival.least_gap(cone))
   edges = nearest_first.first_items(most_circles).map(cone => Circle.around(cone))
 
   obstacles = cones.map(cone => Obstacle(cone))

@@ -68,7 +68,7 @@ test "in a nearly straight band, two hops across it beat one waypoint halfway" {
   (from, to) = (at(296.71, -30.0), at(207.69, -76.63))
   motion = Motion { rate: 0.5, acceleration: 0.006 }
   known = Route(from, [at(296.33, -29.93), at(207.99, -76.313)], to)
-  expect cones.all(near => routing.least_gap(known.arcs(), near) >= 0.01)
+  expect cones.all(near => known.least_gap(near) >= 0.01)
 
   route = only_turn(cones, from, to, cones[0].axis, motion).route
   expect motion.route_seconds(route) <= 1.02 * motion.route_seconds(known)

@@ -1,5 +1,5 @@
 // These tests call the real C code, in its sandbox.
-import ./samples { arc, at, cone, sun }
+import ./samples { arc, at, cone, east, sun, west }
 
 fn is_clear(cones: [Cone], from: Direction, to: Direction) -> Bool {
   OldModule.check_arcs(cones, [arc(from, to)])[0]
@@ -32,6 +32,12 @@ test "a cone may be tiny, or wider than a hemisphere" {
 test "no arc joins opposite directions" {
   expect not is_clear([], at(0.0, 0.0), at(180.0, 0.0))
   expect is_clear([], at(0.0, 0.0), at(179.8, 0.0))
+}
+
+test "a route is passed only if each of its arcs is" {
+  over_the_pole = Route(west, [at(0.0, 90.0)], east)
+  expect passes(over_the_pole, [sun])
+  expect not passes(over_the_pole, [cone(each(40.0, 140.0), 45.0, 1.0)])
 }
 
 test "a turn is direct, or goes through the safe direction, or is blocked" {

@@ -3,7 +3,7 @@
 // over the part that the cones leave open.
 import ./circle { Circle, standoff }
 import ./motion { Motion }
-import ./old_module { OldModule }
+import ./old_module
 import ./ray { longest_reach }
 import ./route { Route }
 import ./sky { Cone }
@@ -21,7 +21,7 @@ pub fn break_tie(rival: Route, cones: [Cone], motion: Motion) -> Route? {
       and motion.route_seconds(route) <= motion.route_seconds(rival)
   }
 
-  (from, to) = (rival.points[0], rival.points[rival.points.size - 1])
+  (from, to) = (rival.start(), rival.end())
   if not from.angle_to(to).is_near(180.0, 1e-9) { return none }
 
   start = Circle(from, 0.0)
@@ -37,7 +37,7 @@ pub fn break_tie(rival: Route, cones: [Cone], motion: Motion) -> Route? {
       route = Route(from, [waypoints.rounded(start.point(bearing, distance))], to)
       if route.angle() <= rival.angle()
           and motion.route_seconds(route) <= motion.route_seconds(rival)
-          and not OldModule.check_arcs(cones, route.arcs()).has(false) {
+          and old_module.passes(route, cones) {
         return route
       }
     }

@@ -1,5 +1,4 @@
 import random
-import ./routing
 import ./samples { at, cone, moved, opposite_of, random_cone, random_direction }
 
 test "a bearing is open exactly if the half circle that way stands off every cone" (seed: u64) {
@@ -12,9 +11,9 @@ test "a bearing is open exactly if the half circle that way stands off every con
   gaps = open_bearings(Circle(from, 0.0), cones)
   for _ in 0..20 {
     bearing = 360.0 * rng.float()
-    arcs = Route(from, [moved(from, bearing, 90.0)], to).arcs()
+    half_circle = Route(from, [moved(from, bearing, 90.0)], to)
     is_open = gaps.any(((low, high)) => (bearing - low).floor_mod(360.0) <= high - low)
-    expect is_open == cones.all(near => routing.least_gap(arcs, near) >= standoff)
+    expect is_open == cones.all(near => half_circle.least_gap(near) >= standoff)
   }
 }
 

@@ -264,9 +264,9 @@ fn reroute(turn: Turn, cones: [Cone], margin: Margin, motion: Motion) -> Route? 
   }
 
   // A search is no use if a stop is in the margin, or if every detour is longer than the old turn.
-  (from, to) = (turn.route.points[0], turn.route.points[turn.route.points.size - 1])
+  (from, to) = (turn.route.start(), turn.route.end())
   if [from, to].any(stop => enters_margin(Route(stop, [], stop), cones, margin)) { return none }
-  if turn.old_route?.points.size == 2 { return none }
+  if turn.old_route is some(old_route) and old_route.is_direct() { return none }
 
   wider = try widened(cones, margin)
   found = routing.propose(wider, from, to)

@@ -142,7 +142,7 @@ test "in a crowded sky, targets that can be reached are, and no arc enters a con
 
   targets = List.filled_by(3, _ => points[rng.below(points.size)])
   turns = plan(mission_of(cones, points[0], targets))
-  expect turns.map(turn => turn.route.points[turn.route.points.size - 1]) == targets
+  expect turns.map(turn => turn.route.end()) == targets
   for turn in turns {
     expect turn.route.angle() <= (turn.old_route?.angle() else F64.infinity())
     for step in turn.route.arcs() {

@@ -69,7 +69,7 @@ fn expect_quick(edit rng: random.Rng, steady: Mission, known: [Direction]) {
   expect turn.route.angle() <= longest
   expect seconds <= flying_time(planner.plan(steady)[0].route, mission) + 1e-9
   if turn.old_route is some(detour) { expect seconds <= flying_time(detour, mission) + 1e-9 }
-  if turn.route.points.size == 2 { return }
+  if turn.route.is_direct() { return }
 
   expect seconds <= 1.02 * climb(edit rng, copy known, mission, longest)
   for _ in 0..2 {

@@ -97,7 +97,7 @@ fn exact(degrees: F64) -> Text {
 
 fn comparison(turn: Turn, motion: Motion) -> Text {
   old_turn = match turn.old_route {
-    some(route) if route.points.size == 2 => "{Effort.of(route, motion).text(motion)}, direct"
+    some(route) if route.is_direct() => "{Effort.of(route, motion).text(motion)}, direct"
     some(route) => "{Effort.of(route, motion).text(motion)}, through the safe direction"
     none => "blocked"
   }

@@ -1,7 +1,7 @@
 // Turns a sketch into a route that can be printed. A sketch is often right at a limit, so this
 // tries one way after another to round its waypoints, until the route is still allowed.
 import ./lane { Sketch }
-import ./old_module { OldModule }
+import ./old_module
 import ./route { Route }
 import ./sky { Cone, Direction }
 import ./waypoints
@@ -41,7 +41,7 @@ pub fn printable(
       for via in choices {
         route = Route(from, via, to)
         if route.angle() > longest { continue }
-        if not OldModule.check_arcs(cones, route.arcs()).has(false) { return route }
+        if old_module.passes(route, cones) { return route }
         blocked += 1
       }
     }

@@ -15,6 +15,15 @@ pub fn Route.new(from: Direction, via: [Direction], to: Direction) -> Route {
   Route { points }
 }
 
+pub fn Route.start(self) -> Direction { @points[0] }
+
+pub fn Route.end(self) -> Direction { @points[@points.size - 1] }
+
+// Whether it's one arc, with no waypoint.
+pub fn Route.is_direct(self) -> Bool { @points.size == 2 }
+
+// These two read the points for themselves, so that the claims that use them check `start` and
+// `end` too.
 pub spec fn Route.joins(self, from: Direction, to: Direction) -> Bool {
   identical(@points[0], from) and identical(@points[@points.size - 1], to)
 }
@@ -29,6 +38,7 @@ pub spec fn Route.avoids(self, cones: [Cone]) -> Bool {
   }
 }
 
+// This is the independent check. For the C module's, see `old_module.passes`.
 pub fn Route.is_clear(self, cones: [Cone]) -> Bool {
   claim result == @avoids(cones)
 
@@ -48,4 +58,14 @@ pub fn Route.angle(self) -> Degrees {
   var total = 0.0
   for arc in @arcs() { total += arc.from.angle_to(arc.to) }
   total
+}
+
+// Returns how far the route stays from the cone's edge, which is negative if it enters the cone.
+pub fn Route.least_gap(self, cone: Cone) -> F64 {
+  var least = F64.infinity()
+  for i in 1..@points.size {
+    least = min(least, clearance.between(Arc { from: @points[i - 1], to: @points[i] }, cone))
+  }
+
+  least
 }

@@ -4,19 +4,18 @@
 // given turn. So this begins with no obstacles, and adds cones until a route misses all the rest.
 // More cones could only make that route longer, and can't open a way where there was none.
 import math { pi }
-import ./clearance
-import ./old_module { OldModule }
+import ./old_module
 import ./route { Route }
 import ./search
-import ./sky { Arc, Cone, Direction, Vector, angle_between }
+import ./sky { Cone, Direction, Vector, angle_between }
 import ./waypoints { Fit }
 
 pub fn propose(cones: [Cone], from: Direction, to: Direction, fit: Fit = :loose) -> Route? {
   claim if result is some(route) { route.joins(from, to) }
 
   var route = Route(from, [], to), obstacles = List<Cone>(), others = copy cones
-  while OldModule.check_arcs(cones, route.arcs()).has(false) {
-    obstacles.append(take_likeliest(edit others, route.arcs(), quota_after(obstacles.size)))
+  while not old_module.passes(route, cones) {
+    obstacles.append(take_likeliest(edit others, route, quota_after(obstacles.size)))
     route = try search.shortest(obstacles, waypoints.around(obstacles, [from, to], fit), from, to)
     if others.is_empty() { break }
   }
@@ -26,7 +25,7 @@ pub fn propose(cones: [Cone], from: Direction, to: Direction, fit: Fit = :loose)
 
 // Whether a loose route is longer than its rival, but by so little that a snug one might not be.
 pub fn is_near_miss(loose: Route, rival: Route, cones: [Cone]) -> Bool {
-  (from, to) = (rival.points[0].vector(), rival.points[rival.points.size - 1].vector())
+  (from, to) = (rival.start().vector(), rival.end().vector())
   longest = rival.angle()
   longest <= loose.angle() <= 1.005 * longest + 0.007
     and not cones.any(cone => least_angle_round(cone, from, to) > longest + 1e-6)
@@ -63,15 +62,11 @@ fn quota_after(obstacles: Size) -> Int {
 
 // Removes and returns the cones that the next route is likeliest to meet. Those are the nearest to
 // this route, including all that it enters, and the widest, which may wall its target off.
-fn take_likeliest(edit cones: List<Cone>, arcs: [Arc], quota: Int) -> List<Cone> {
-  entered = cones.count(cone => least_gap(arcs, cone) <= 0.0)
-  cones.sort_by(cone => -least_gap(arcs, cone))
+fn take_likeliest(edit cones: List<Cone>, route: Route, quota: Int) -> List<Cone> {
+  entered = cones.count(cone => route.least_gap(cone) <= 0.0)
+  cones.sort_by(cone => -route.least_gap(cone))
   nearest = cones.split_off(max(cones.size - max(entered, quota), 0))
 
   cones.sort_by(cone => cone.half_angle)
   nearest + cones.split_off(max(cones.size - quota, 0))
-}
-
-pub fn least_gap(arcs: [Arc], cone: Cone) -> F64 {
-  arcs.map(arc => clearance.between(arc, cone)).min() else panic("a route has at least one arc")
 }

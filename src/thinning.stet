@@ -1,12 +1,12 @@
 // Takes waypoints out of a route, where stopping at them costs more time than they save.
 import ./motion { Motion }
-import ./old_module { OldModule }
+import ./old_module
 import ./route { Route }
 import ./sky { Cone, Direction }
 import ./waypoints
 
 pub fn thin(route: Route, cones: [Cone], motion: Motion) -> Route {
-  claim result.joins(route.points[0], route.points[route.points.size - 1])
+  claim result.has_ends_of(route)
 
   var points = copy route.points
   loop {
@@ -15,7 +15,7 @@ pub fn thin(route: Route, cones: [Cone], motion: Motion) -> Route {
     if points.size == size_before { break }
   }
 
-  Route(route.points[0], points[1..points.size - 1], route.points[route.points.size - 1])
+  Route(route.start(), points[1..points.size - 1], route.end())
 }
 
 // A merged waypoint is left alone until the next pass, so that the corners grow evenly.
@@ -37,9 +37,10 @@ fn thin_once(edit points: List<Direction>, cones: [Cone], motion: Motion) {
 
 // Whether `via` is a clear and quicker way from one end of a stretch to the other.
 fn is_shortcut(via: [Direction], stretch: [Direction], cones: [Cone], motion: Motion) -> Bool {
-  shortcut = Route(stretch[0], via, stretch[stretch.size - 1])
-  motion.route_seconds(shortcut) < motion.route_seconds(Route { points: copy stretch })
-    and not OldModule.check_arcs(cones, shortcut.arcs()).has(false)
+  current = Route { points: copy stretch }
+  shortcut = Route(current.start(), via, current.end())
+  motion.route_seconds(shortcut) < motion.route_seconds(current)
+    and old_module.passes(shortcut, cones)
 }
 
 // Returns where the arcs into `first` and out of `second` would meet.

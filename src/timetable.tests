@@ -44,7 +44,7 @@ test "a deadline is missed only by more than a millionth of a second" {
 test "a plain plan's turn leaves at exactly the earlier turns' angle over the rate" (
   routes: List<Route>,
 ) {
-  mission = mission_of([], at(0.0, 0.0), routes.map(route => route.points[route.points.size - 1]))
+  mission = mission_of([], at(0.0, 0.0), routes.map(route => route.end()))
   turns = routes.map(route => Turn { from: "A", to: "B", route, old_route: none })
   var turned = 0.0
   for i, slot in schedule(mission, turns) {
