@@ -8,11 +8,11 @@
 import ./circle { Circle }
 import ./lane { Problem, Sketch, Stop }
 import ./motion { Motion }
+import ./printable
 import ./ray { Obstacle, Ray }
-import ./rounding { fine_places }
+import ./rounding { fine_places, rounded }
 import ./route { Route }
 import ./sky { Cone, Direction, Vector, angle_between }
-import ./waypoints
 
 // Lanes are rolled round this many of the nearest cones, though every cone can block one.
 const most_circles = 12
@@ -66,7 +66,8 @@ pub fn propose(rival: Route, cones: [Cone], motion: Motion, longest: F64) -> Rou
     if circle.radius > 0.0 { search.roll(circle, -1.0, samples) }
   }
 
-  rounding.printable(search.finalists.sorted_by(sketch => sketch.seconds), from, to, cones, longest)
+  quickest_first = search.finalists.sorted_by(sketch => sketch.seconds)
+  printable.route_from(quickest_first, from, to, cones, longest)
 }
 
 // Returns evenly spread bearings, and those at which a tangent begins or ceases to pass a landmark.
@@ -95,7 +96,7 @@ fn hops_to_edges(stop: Direction, cones: [Cone], obstacles: [Obstacle]) -> List<
 }
 
 fn end_of(ray: Ray) -> Circle {
-  Circle(waypoints.rounded(ray.point(ray.reach - 1e-5), fine_places), 0.0)
+  Circle(rounded(ray.point(ray.reach - 1e-5), fine_places), 0.0)
 }
 
 fn grazes(ray: Ray, edge: Circle) -> Bool {

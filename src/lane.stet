@@ -31,9 +31,9 @@ fn Ramp.stretch_of(self, half: Ray) -> Ray? {
 
 // A sketch may pass a limit by this much. Between opposite stops, whole families of routes are
 // exactly as long as the old one, and only rounding tells them apart.
-const rounding = 1e-12
+const limit_tolerance = 1e-12
 
-fn Problem.allows(self, angle: F64) -> Bool { angle <= @longest + rounding }
+fn Problem.allows(self, angle: F64) -> Bool { angle <= @longest + limit_tolerance }
 
 // Ways to share out the angle that a route has to spare between its two ramps.
 const shares = [0.03, 0.1, 0.2, 0.35, 0.5, 0.65, 0.8, 0.9, 0.97]
@@ -101,7 +101,7 @@ fn Problem.seconds(self, entry: Ramp, exit: Ramp) -> F64 {
 }
 
 fn Problem.consider(self, edit best: Sketch, behind: Ray, entry: Ramp, ahead: Ray, exit: Ramp) {
-  if entry.along + exit.along > longest_reach + rounding { return }
+  if entry.along + exit.along > longest_reach + limit_tolerance { return }
 
   (seconds, angle) = (@seconds(entry, exit), entry.angle() + exit.angle())
   best.least_angle = min(best.least_angle, angle)

@@ -5,9 +5,9 @@ import ./circle { Circle, standoff }
 import ./motion { Motion }
 import ./old_module
 import ./ray { longest_reach }
+import ./rounding { rounded }
 import ./route { Route }
 import ./sky { Cone }
-import ./waypoints
 
 const tries = 2000
 const golden_share = 0.618_034  // Steps of this share of a gap spread evenly over it.
@@ -34,7 +34,7 @@ pub fn break_tie(rival: Route, cones: [Cone], motion: Motion) -> Route? {
     (low, high) = gaps[i % gaps.size]
     bearing = low + (high - low) * (0.5 + golden_share * F64(i)).floor_mod(1.0)
     for distance in [hop, 180.0 - hop] {
-      route = Route(from, [waypoints.rounded(start.point(bearing, distance))], to)
+      route = Route(from, [rounded(start.point(bearing, distance))], to)
       if route.angle() <= rival.angle()
           and motion.route_seconds(route) <= motion.route_seconds(rival)
           and old_module.passes(route, cones) {

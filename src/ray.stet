@@ -53,13 +53,13 @@ pub fn Ray.point(self, angle: F64) -> Vector {
 }
 
 // Lines that were drawn to meet may miss by this much, in radians.
-const rounding = 1e-8
+const line_tolerance = 1e-8
 
 // Returns how far along the ray a point is, if it's on it.
 pub fn Ray.angle_to(self, point: Vector) -> F64? {
-  require point.length().is_near(1.0, rounding)
+  require point.length().is_near(1.0, line_tolerance)
 
-  is_in_line = point.dot(@origin.cross(@heading)).abs() <= rounding
+  is_in_line = point.dot(@origin.cross(@heading)).abs() <= line_tolerance
   if is_in_line and @reaches(point) { @angle_along(point) } else { none }
 }
 
@@ -74,7 +74,7 @@ pub fn Ray.crossing(self, other: Ray) -> (F64, F64)? {
 }
 
 fn Ray.reaches(self, point: Vector) -> Bool {
-  point.dot(@heading) >= -rounding and point.dot(@origin) >= @reach_cosine
+  point.dot(@heading) >= -line_tolerance and point.dot(@origin) >= @reach_cosine
 }
 
 fn Ray.angle_along(self, point: Vector) -> F64 {

@@ -1,57 +1,24 @@
-// Turns a sketch into a route that can be printed. A sketch is often right at a limit, so this
-// tries one way after another to round its waypoints, until the route is still allowed.
-import ./lane { Sketch }
-import ./old_module
-import ./route { Route }
-import ./sky { Cone, Direction }
-import ./waypoints
+// Rounds waypoints to the decimal places that are printed. That's done before a route is checked,
+// so that the directions that are printed are the very ones that passed.
+import ./sky { Direction, Vector }
+
+// Rounding to the nearest of these moves a waypoint by less than 0.0001 degrees.
+pub const usual_places = 4
 
 // The middle of an arc of nearly 180 degrees moves hundreds of times as far as its ends, so the
 // usual places may be too few to aim it through a gap.
 pub const fine_places = 10
 
-// Each try takes the next sketch, and draws its waypoints in along the lane by this much more.
-const step = 0.00003
-const tries = 200
-const most_blocked = 32  // Tries that fail the old module's check cost far more than the others.
+pub fn rounded(vector: Vector, places: Int = usual_places) -> Direction {
+  ra = vector.y.atan2(vector.x).to_degrees().floor_mod(360.0)
+  dec = vector.z.atan2(vector.x.hypot(vector.y)).to_degrees()
 
-pub fn printable(
-  sketches: [Sketch],
-  from: Direction,
-  to: Direction,
-  cones: [Cone],
-  longest: F64,
-) -> Route? {
-  claim if result is some(route) { route.joins(from, to) }
-
-  if sketches.is_empty() { return none }
-
-  for places in [waypoints.places, fine_places] {
-    var blocked = 0
-    for i in 0..tries {
-      if blocked >= most_blocked { break }
-
-      sketch = sketches[i % sketches.size]
-      var choices: List<List<Direction>> = [[]]
-      for stretch in [sketch.behind, sketch.ahead].filter_map(half => half) {
-        exact = waypoints.rounded(stretch.point(stretch.reach - step * F64(i)), fine_places)
-        choices = choices.flat_map(via => roundings(exact, places).map(next => via + [next]))
-      }
-
-      for via in choices {
-        route = Route(from, via, to)
-        if route.angle() > longest { continue }
-        if old_module.passes(route, cones) { return route }
-        blocked += 1
-      }
-    }
-  }
-
-  none
+  // The sum turns -0 into 0.
+  Direction { ra: ra.round_to(places), dec: dec.round_to(places) + 0.0 }
 }
 
 // Returns the four ways to round a direction's coordinates up or down, nearest first.
-fn roundings(exact: Direction, places: Int) -> List<Direction> {
+pub fn roundings(exact: Direction, places: Int) -> List<Direction> {
   down_and_up(exact.ra, places)
     .flat_map(ra => down_and_up(exact.dec, places).map(dec => Direction { ra, dec }))
     .sorted_by(corner => corner.angle_to(exact))

@@ -1,9 +1,9 @@
 // Takes waypoints out of a route, where stopping at them costs more time than they save.
 import ./motion { Motion }
 import ./old_module
+import ./rounding { rounded }
 import ./route { Route }
 import ./sky { Cone, Direction }
-import ./waypoints
 
 pub fn thin(route: Route, cones: [Cone], motion: Motion) -> Route {
   claim result.has_ends_of(route)
@@ -48,5 +48,5 @@ fn corner(before: Direction, first: Direction, second: Direction, after: Directi
   (way_in, way_out) = (before.vector().cross(first.vector()), second.vector().cross(after.vector()))
   meeting = try way_in.cross(way_out).normalize()
   is_ahead = first.vector().cross(meeting).dot(way_in) >= 0.0
-  waypoints.rounded(if is_ahead { meeting } else { -meeting })
+  rounded(if is_ahead { meeting } else { -meeting })
 }

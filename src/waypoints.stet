@@ -7,10 +7,8 @@ import ./circle { Circle, standoff }
 import ./clearance
 import ./old_module { OldModule }
 import ./ray { longest_reach }
+import ./rounding { rounded }
 import ./sky { Arc, Cone, Direction, Vector, angle_between }
-
-// Waypoints are rounded to the places that are printed.
-pub const places = 4
 
 const coarse_corners = 36
 const snug_jut = 0.0039
@@ -188,12 +186,4 @@ fn Corner.is_buried_in(self, cone: Cone) -> Bool {
 fn Corner.overhangs(self, stop: Vector, circle: Circle) -> Bool {
   stop.dot(circle.center) > @tip.dot(circle.center)
     and angle_between(stop, @tip) <= angle_between(@before, @tip) + standoff
-}
-
-pub fn rounded(vector: Vector, kept: Int = places) -> Direction {
-  ra = vector.y.atan2(vector.x).to_degrees().floor_mod(360.0)
-  dec = vector.z.atan2(vector.x.hypot(vector.y)).to_degrees()
-
-  // The sum turns -0 into 0.
-  Direction { ra: ra.round_to(kept), dec: dec.round_to(kept) + 0.0 }
 }

@@ -41,5 +41,3 @@ test "a stop beside a cone's edge has a waypoint near it" {
   stop = at(4.0, 44.99)
   expect around([cone(0.0, 90.0, 45.0)], [stop]).any(point => point.direction.angle_to(stop) < 1.0)
 }
-
-expect rounded(at(360.0, -1e-9).vector()).dec.to_fixed(1) == "0.0"
