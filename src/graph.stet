@@ -1,6 +1,7 @@
 // Says which waypoints are joined. The old module's check has the last word on each arc, but among
 // many cones nearly all arcs are useless or plainly blocked, and it's far cheaper to see that here.
 import ./old_module { OldModule }
+import ./polygon
 import ./sky { Arc, Cone, Vector, angle_between }
 import ./waypoints { Waypoint }
 
@@ -10,7 +11,7 @@ data Bounds { axis: Vector, core_sine: F64, radius: F64, reach: F64 }
 
 fn Bounds.new(cone: Cone) -> Bounds {
   radius = cone.half_angle.to_radians()
-  reach = waypoints.reach(cone).to_radians()
+  reach = polygon.reach(cone).to_radians()
   Bounds { axis: cone.axis.vector(), core_sine: radius.sin() - 1e-6, radius, reach }
 }
 

@@ -2,7 +2,7 @@
 import ./sky { Cone, Vector }
 
 // Rays stop this far from a cone. That's well clear of rounding a waypoint, and a little inside the
-// circles that waypoints.stet draws, so a ray that only touches one of those goes on.
+// circles that circle.stet draws, so a ray that only touches one of those goes on.
 const padding = 0.0009
 
 // The longest arc that's allowed, less the room to round both of its ends.

@@ -5,10 +5,11 @@
 // More cones could only make that route longer, and can't open a way where there was none.
 import math { pi }
 import ./old_module
+import ./polygon { Fit }
 import ./route { Route }
 import ./search
 import ./sky { Cone, Direction, Vector, angle_between }
-import ./waypoints { Fit }
+import ./waypoints
 
 pub fn propose(cones: [Cone], from: Direction, to: Direction, fit: Fit = :loose) -> Route? {
   claim if result is some(route) { route.joins(from, to) }
