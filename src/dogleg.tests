@@ -9,7 +9,8 @@ test "Spica to Fomalhaut takes one waypoint, and under 359 s" {
   steady =
     only_turn(example_cones, spica, fomalhaut, motion: Motion { ..motion, acceleration: none })
   expect motion.route_seconds(steady.route).to_fixed(2) == "514.32"
-  expect steady.old_route is some(detour) and motion.route_seconds(detour).to_fixed(2) == "541.57"
+  expect steady.old_route is some(old_route)
+    and motion.route_seconds(old_route).to_fixed(2) == "541.57"
 
   route = only_turn(example_cones, spica, fomalhaut, motion: motion).route
   expect route.points.size == 3 and motion.route_seconds(route) < 359.0
@@ -19,7 +20,7 @@ test "a small cone is passed by a long arc and a short one, as far as the old an
   (safe, seconds) = each((at(0.0, 90.0), 11.14), (at(50.0, 4.0), 11.8), (at(50.0, 1.5), 13.9))
   turn = only_turn([cone(50.0, 0.0, 1.0)], at(0.0, 0.0), at(100.0, 0.0), safe, sluggish)
   expect sluggish.route_seconds(turn.route) < seconds
-  expect turn.old_route is some(detour) and turn.route.angle() <= detour.angle()
+  expect turn.old_route is some(old_route) and turn.route.angle() <= old_route.angle()
 }
 
 test "opposite stops get the longest arc, though every route ties with the old one" (seed: u64) {

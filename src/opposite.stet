@@ -13,15 +13,15 @@ const tries = 2000
 const golden_share = 0.618_034  // Steps of this share of a gap spread evenly over it.
 const shortest_hop = 180.0 - longest_reach
 
-// Returns a clear route that doesn't lose to `rival`, if that joins opposite stops.
-pub fn break_tie(rival: Route, cones: [Cone], motion: Motion) -> Route? {
+// Returns a clear route that doesn't lose to the old one, if that joins opposite stops.
+pub fn break_tie(old_route: Route, cones: [Cone], motion: Motion) -> Route? {
   claim if result is some(route) {
-    route.has_ends_of(rival)
-      and route.angle() <= rival.angle()
-      and motion.route_seconds(route) <= motion.route_seconds(rival)
+    route.has_ends_of(old_route)
+      and route.angle() <= old_route.angle()
+      and motion.route_seconds(route) <= motion.route_seconds(old_route)
   }
 
-  (from, to) = (rival.start(), rival.end())
+  (from, to) = (old_route.start(), old_route.end())
   if not from.angle_to(to).is_near(180.0, 1e-9) { return none }
 
   start = Circle(from, 0.0)
@@ -35,8 +35,8 @@ pub fn break_tie(rival: Route, cones: [Cone], motion: Motion) -> Route? {
     bearing = low + (high - low) * (0.5 + golden_share * F64(i)).floor_mod(1.0)
     for distance in [hop, 180.0 - hop] {
       route = Route(from, [rounded(start.point(bearing, distance))], to)
-      if route.angle() <= rival.angle()
-          and motion.route_seconds(route) <= motion.route_seconds(rival)
+      if route.angle() <= old_route.angle()
+          and motion.route_seconds(route) <= motion.route_seconds(old_route)
           and old_module.passes(route, cones) {
         return route
       }

@@ -1,16 +1,15 @@
 // Decides each turn of a mission. Other code only proposes routes, and none is accepted until it
 // has passed the independent check here.
+import ./choice { Choice }
 import ./clearance
-import ./dogleg
-import ./margin { Margin, enters_margin, keeps_margin, widened }
+import ./margin { enters_margin, keeps_margin }
 import ./mission { Mission, Target }
-import ./motion { Motion, shorter_is_quicker }
+import ./motion { Motion }
 import ./old_module { OldModule, OldTurn }
-import ./opposite
+import ./rerouting
 import ./route { Route }
 import ./routing
 import ./sky { Cone, Direction, Name }
-import ./thinning
 
 // `old_route` is none if the old module is blocked.
 pub data Turn { from: Name, to: Name, route: Route, old_route: Route? }
@@ -195,12 +194,12 @@ fn plan_turn(mission: Mission, from: Target, to: Target) -> Turn {
   // It's no slower than the old turn, nor than the route that it would take with no acceleration.
   claim if succeeds { result.is_no_slower_than_old(mission.motion()) }
   claim if succeeds {
-    any shorter returned some(shortest) {
+    any Choice.shorter returned some(shortest) {
       mission.motion().route_seconds(result.route) <= mission.motion().route_seconds(shortest)
     }
   }
 
-  claim if succeeds and result.old_route is some(detour) { detour.has_ends_of(result.route) }
+  claim if succeeds and result.old_route is some(old_route) { old_route.has_ends_of(result.route) }
   claim never fails Refusal.inside_cones(_)
 
   // The old module is asked about this very turn, and its answer is the one that's compared.
@@ -218,24 +217,28 @@ fn plan_turn(mission: Mission, from: Target, to: Target) -> Turn {
   }
 
   old_turn = OldModule.turn(mission.cones, mission.safe, from.direction, to.direction)
-  old_route = route_of(old_turn, from.direction, mission.safe, to.direction)
-  found = routing.propose(mission.cones, from.direction, to.direction)
-  shortest = shorter(found, old_route) else fail Refusal.no_route(from.name, to.name)
-  route = quickest(shortest, old_route, mission.cones, mission.motion())
+  choice = Choice {
+    old_route: route_of(old_turn, from.direction, mission.safe, to.direction),
+    cones: mission.cones,
+    motion: mission.motion(),
+  }
 
-  is_old_faulty = old_route is some(proposed) and not proposed.is_clear(mission.cones)
+  found = routing.propose(mission.cones, from.direction, to.direction)
+  route = choice.best(found) else fail Refusal.no_route(from.name, to.name)
+
+  is_old_faulty = choice.old_route is some(old_route) and not old_route.is_clear(mission.cones)
   if is_old_faulty or not route.is_clear(mission.cones) {
     fail Refusal.checks_disagree(from.name, to.name)
   }
 
-  Turn { from: from.name, to: to.name, route, old_route }
+  Turn { from: from.name, to: to.name, route, old_route: choice.old_route }
 }
 
 // Reroutes a turn that enters the margin, if it can.
 fn with_margin(take turn: Turn, mission: Mission) -> Turn {
   proved require turn.route.avoids(mission.cones)
   proved require turn.is_no_longer_than_old() and turn.is_no_slower_than_old(mission.motion())
-  proved require if turn.old_route is some(detour) { detour.has_ends_of(turn.route) }
+  proved require if turn.old_route is some(old_route) { old_route.has_ends_of(turn.route) }
 
   claim identical(result, Turn { ..turn, route: result.route })
   claim result.route.has_ends_of(turn.route) and result.route.avoids(mission.cones)
@@ -245,76 +248,11 @@ fn with_margin(take turn: Turn, mission: Mission) -> Turn {
   (cones, margin) = (mission.cones[..], mission.margin_degrees)
   if not enters_margin(turn.route, cones, margin) { return turn }
 
-  route = reroute(turn, cones, margin, mission.motion()) else return turn
+  route =
+    rerouting.propose(turn.route, turn.old_route, cones, margin, mission.motion()) else return turn
   if enters_margin(route, cones, margin) or not route.is_clear(cones) { return turn }
 
   Turn { ..turn, route }
-}
-
-// Proposes a route among wider cones. The old turn is its limit, even if that enters the margin.
-fn reroute(turn: Turn, cones: [Cone], margin: Margin, motion: Motion) -> Route? {
-  proved require if turn.old_route is some(detour) { detour.has_ends_of(turn.route) }
-
-  claim if result is some(route) {
-    route.has_ends_of(turn.route)
-      and if turn.old_route is some(detour) {
-        route.angle() <= detour.angle()
-          and motion.route_seconds(route) <= motion.route_seconds(detour)
-      }
-  }
-
-  // A search is no use if a stop is in the margin, or if every detour is longer than the old turn.
-  (from, to) = (turn.route.start(), turn.route.end())
-  if [from, to].any(stop => enters_margin(Route(stop, [], stop), cones, margin)) { return none }
-  if turn.old_route is some(old_route) and old_route.is_direct() { return none }
-
-  wider = try widened(cones, margin)
-  found = routing.propose(wider, from, to)
-  best = quickest(try shorter(found, turn.old_route), turn.old_route, wider, motion)
-  if not enters_margin(best, cones, margin) { return best }
-
-  // The old turn won, but perhaps only on a tie, or by the slack in the waypoints.
-  detour = try turn.old_route
-  if opposite.break_tie(detour, wider, motion) is some(tied) { return tied }
-  if not routing.is_near_miss(try found, detour, wider) { return none }
-
-  snug = routing.propose(wider, from, to, :snug)
-  quickest(try shorter(snug, turn.old_route), turn.old_route, wider, motion)
-}
-
-// The old turn can win, if the safe direction is nearer to a cone's edge than the waypoints are.
-fn shorter(found: Route?, old_route: Route?) -> Route? {
-  new = found else return old_route
-  rival = old_route else return new
-  if new.angle() < rival.angle() { new } else { rival }
-}
-
-// Without an acceleration, the shortest route is the quickest. With one, each waypoint costs a
-// stop.
-fn quickest(shortest: Route, old_route: Route?, cones: [Cone], motion: Motion) -> Route {
-  proved require if old_route is some(detour) { shortest.angle() <= detour.angle() }
-
-  claim motion.route_seconds(result) <= motion.route_seconds(shortest)
-  claim if old_route is some(detour) {
-    result.angle() <= detour.angle()
-      and motion.route_seconds(result) <= motion.route_seconds(detour)
-  }
-
-  claim if motion.acceleration is none { identical(result, shortest) }
-
-  longest = old_route?.angle() else F64.infinity()
-  var best = quicker(shortest, old_route, longest, motion)
-  proof shorter_is_quicker(shortest.angle(), longest, motion.rate)
-  if motion.acceleration is none { return best }
-
-  best = quicker(best, thinning.thin(shortest, cones, motion), longest, motion)
-  quicker(best, dogleg.propose(best, cones, motion, longest), longest, motion)
-}
-
-fn quicker(best: Route, proposed: Route?, longest: F64, motion: Motion) -> Route {
-  rival = proposed else return best
-  is_quicker = motion.route_seconds(rival) < motion.route_seconds(best)
-  if is_quicker and rival.angle() <= longest { rival } else { best }
 }
 
 spec fn is_route_of(

@@ -68,7 +68,7 @@ fn expect_quick(edit rng: random.Rng, steady: Mission, known: [Direction]) {
     (flying_time(turn.route, mission), turn.old_route?.angle() else F64.infinity())
   expect turn.route.angle() <= longest
   expect seconds <= flying_time(planner.plan(steady)[0].route, mission) + 1e-9
-  if turn.old_route is some(detour) { expect seconds <= flying_time(detour, mission) + 1e-9 }
+  if turn.old_route is some(old_route) { expect seconds <= flying_time(old_route, mission) + 1e-9 }
   if turn.route.is_direct() { return }
 
   expect seconds <= 1.02 * climb(edit rng, copy known, mission, longest)

@@ -1,18 +1,16 @@
 // Compares the plans that have a margin with those that have none, or have wider cones.
 import random
 import ./clearance
-import ./margin { Margin }
 import ./mission { Mission }
-import ./motion { Acceleration, Motion }
+import ./motion { Acceleration }
 import ./old_module { OldModule }
 import ./planner { plan }
-import ./route { Route }
 import ./samples {
   any_scale, at, cone, direction_of, east, equator_belt, example_cones, fomalhaut, mission_of,
   moved, opposite_of, random_cone, random_direction, sampled_clearance, spica, stop_beside, sun,
   west,
 }
-import ./sky { Cone, Direction }
+import ./sky { Direction }
 import ./taut
 
 const accelerations: List<Acceleration?> = [none, 0.01]
@@ -102,7 +100,7 @@ test "between opposite stops, the margin isn't lost to an old detour that only t
   // At this rate every arc reaches full speed, so the times tie too.
   mission.degrees_per_second = 0.01
   turn = plan(mission)[0]
-  expect turn.old_route is some(detour) and least_gap(detour, cones) < 2.0
+  expect turn.old_route is some(old_route) and least_gap(old_route, cones) < 2.0
   expect least_gap(turn.route, cones) >= 1.999_999
 }
 
@@ -141,9 +139,11 @@ test "a turn is rerouted as well as among wider cones, unless it needn't or must
   model = plan(Mission { ..without_margin(mission), cones: wider })[0].route
   motion = mission.motion()
   (seconds, model_seconds) = (motion.route_seconds(turn.route), motion.route_seconds(model))
-  if turn.old_route is some(limit) {
-    expect turn.route.angle() <= limit.angle() and seconds <= motion.route_seconds(limit)
-    if model.angle() > limit.angle() or model_seconds > motion.route_seconds(limit) { return }
+  if turn.old_route is some(old_route) {
+    expect turn.route.angle() <= old_route.angle() and seconds <= motion.route_seconds(old_route)
+    if model.angle() > old_route.angle() or model_seconds > motion.route_seconds(old_route) {
+      return
+    }
   }
 
   expect is_kept
@@ -190,9 +190,9 @@ fn expect_rerouted(cones: [Cone], margin_degrees: Margin, old_turn: [Direction],
     safe,
   })[0]
 
-  (detour, rival) = (Route(from, [safe], to), Route(from, [known], to))
-  expect turn.old_route == detour and least_gap(detour, cones) < margin_degrees
-  expect rival.angle() <= detour.angle() and least_gap(rival, cones) > margin_degrees
+  (old_route, known_route) = (Route(from, [safe], to), Route(from, [known], to))
+  expect turn.old_route == old_route and least_gap(old_route, cones) < margin_degrees
+  expect known_route.angle() <= old_route.angle() and least_gap(known_route, cones) > margin_degrees
   expect least_gap(turn.route, cones) >= margin_degrees - 1e-6
 }
 
@@ -233,17 +233,17 @@ test "a turn keeps any margin that the true shortest route could" (seed: u64) {
   detours = List
     .filled_by(20, _ => Route(from, [stop_beside(edit rng, cones, 0.01)], to))
     .filter(route => route.is_clear(cones))
-  detour = detours.min_by(route => route.angle()) else return
+  old_route = detours.min_by(route => route.angle()) else return
 
   var margin_degrees = 0.0, step = 5.0
   for _ in 0..12 {
     least = taut.least_angle(wider_by(margin_degrees + step + 0.01, cones), from, to)
-    if least <= detour.angle() { margin_degrees += step }
+    if least <= old_route.angle() { margin_degrees += step }
     step /= 2.0
   }
 
   turn =
-    plan(Mission { ..mission_of(cones, from, [to]), margin_degrees, safe: detour.points[1] })[0]
+    plan(Mission { ..mission_of(cones, from, [to]), margin_degrees, safe: old_route.points[1] })[0]
   expect least_gap(turn.route, cones) >= margin_degrees - 1e-6
 }
 
@@ -274,15 +274,23 @@ test "between opposite stops, a turn does as well as the routes that tie with th
   mission = Mission { ..margin_mission(cones, from, to), margin_degrees, safe }
 
   (turn, motion) = (plan(mission)[0], mission.motion())
-  detour = turn.old_route else return
+  old_route = turn.old_route else return
   times = List
     .filled_by(100, _ => Route(from, [moved(from, bearing, any_scale(edit rng, 0.11, 90.0))], to))
-    .filter(rival => rival.angle() <= detour.angle())
-    .map(rival => motion.route_seconds(rival))
-    .filter(seconds => seconds <= motion.route_seconds(detour))
+    .filter(tied => tied.angle() <= old_route.angle())
+    .map(tied => motion.route_seconds(tied))
+    .filter(seconds => seconds <= motion.route_seconds(old_route))
     .sorted_by(seconds => seconds)
   if times.size < 5 { return }
 
   expect least_gap(turn.route, cones) >= margin_degrees - 1e-6
   expect motion.route_seconds(turn.route) <= 1.02 * times[4]
+}
+
+test "the least angle round one cone is the taut string's" (seed: u64) {
+  var rng = random.new(seed)
+  obstacle = random_cone(edit rng, 120.0)
+  (from, to) = (stop_beside(edit rng, [obstacle], 1e-6), stop_beside(edit rng, [obstacle], 1e-6))
+  expect least_angle_round(obstacle, from.vector(), to.vector())
+    .is_near(taut.least_angle([obstacle], from, to), 1e-6)
 }

@@ -3,12 +3,11 @@
 // The search's work grows with the square of the number of cones, and most cones are nowhere near a
 // given turn. So this begins with no obstacles, and adds cones until a route misses all the rest.
 // More cones could only make that route longer, and can't open a way where there was none.
-import math { pi }
 import ./old_module
 import ./polygon { Fit }
 import ./route { Route }
 import ./search
-import ./sky { Cone, Direction, Vector, angle_between }
+import ./sky { Cone, Direction }
 import ./waypoints
 
 pub fn propose(cones: [Cone], from: Direction, to: Direction, fit: Fit = :loose) -> Route? {
@@ -22,35 +21,6 @@ pub fn propose(cones: [Cone], from: Direction, to: Direction, fit: Fit = :loose)
   }
 
   route
-}
-
-// Whether a loose route is longer than its rival, but by so little that a snug one might not be.
-pub fn is_near_miss(loose: Route, rival: Route, cones: [Cone]) -> Bool {
-  (from, to) = (rival.start().vector(), rival.end().vector())
-  longest = rival.angle()
-  longest <= loose.angle() <= 1.005 * longest + 0.007
-    and not cones.any(cone => least_angle_round(cone, from, to) > longest + 1e-6)
-}
-
-// Returns the true shortest angle past one cone: along a tangent, its edge and another tangent.
-fn least_angle_round(cone: Cone, from: Vector, to: Vector) -> F64 {
-  (axis, radius) = (cone.axis.vector(), cone.half_angle.to_radians())
-  var tangents = 0.0, wrapped = angle_between(axis.cross(from), axis.cross(to)).to_radians()
-  for stop in [from, to] {
-    distance = angle_between(stop, axis).to_radians()
-
-    // There's no tangent.
-    if not (radius < distance < pi - radius) { return angle_between(from, to) }
-
-    tangents += (distance.cos() / radius.cos()).acos()
-    wrapped -= (radius.tan() / distance.tan()).acos()
-  }
-
-  if wrapped > 0.0 {
-    (tangents + wrapped * radius.sin()).to_degrees()
-  } else {
-    angle_between(from, to)
-  }
 }
 
 // A turn that needs this many obstacles is probably in a maze, and will need many more.

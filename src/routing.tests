@@ -1,6 +1,5 @@
 import random
-import ./samples { at, cone, random_cone, random_direction, stop_beside }
-import ./taut
+import ./samples { at, cone, random_cone, random_direction }
 
 test "a cone that's only in the way of the first detour is avoided too" {
   (from, to) = (at(40.0, 0.0), at(140.0, 0.0))
@@ -29,12 +28,4 @@ test "leaving cones out loses no route that a search among them all finds" (seed
     }
     none => expect whole is none
   }
-}
-
-test "the least angle round one cone is the taut string's" (seed: u64) {
-  var rng = random.new(seed)
-  sun = random_cone(edit rng, 120.0)
-  (from, to) = (stop_beside(edit rng, [sun], 1e-6), stop_beside(edit rng, [sun], 1e-6))
-  expect least_angle_round(sun, from.vector(), to.vector())
-    .is_near(taut.least_angle([sun], from, to), 1e-6)
 }
