@@ -5,6 +5,10 @@
 // its main arc in place, or moving that would save time. Either the arc touches a cone, or it ends
 // at a stop, or at a dead end: where a ray from a stop grazes one cone and runs into another. So
 // this rolls a lane round each of those, and lane.stet finds the best route along it.
+//
+// In a nearly straight band, the quickest route may hop from a stop to the edge beside it, and take
+// one long arc from there. Evenly spread lanes can step over that, so lanes are also aimed at the
+// ends of those hops.
 import ./circle { Circle }
 import ./lane { Problem, Sketch, Stop }
 import ./motion { Motion }
@@ -30,44 +34,50 @@ pub fn propose(rival: Route, cones: [Cone], motion: Motion, longest: F64) -> Rou
 
   if rival.is_direct() { return none }  // Nothing is quicker than a direct arc.
 
-  // No arc can graze a cone that's as wide as a hemisphere.
   (from, to) = (rival.start(), rival.end())
-  nearest_first =
-    cones.filter(cone => cone.half_angle < 90.0).sorted_by(cone => rival.least_gap(cone))
-  edges = nearest_first.first_items(most_circles).map(cone => Circle.around(cone))
+  stops: List<Circle> = [Circle(from, 0.0), Circle(to, 0.0)]
+  edges = nearest_edges(rival, cones)
+  problem = problem_of(stops, edges, cones, motion, longest)
+  var search = Search { problem, least_seconds: motion.route_seconds(rival) }
 
-  obstacles = cones.map(cone => Obstacle(cone))
-  ends: List<Circle> = [Circle(from, 0.0), Circle(to, 0.0)]
-  stops = ends.map(end => Stop {
-    point: end.center,
-    rays: bearings(end, edges)
-      .map(bearing => Ray.cast(end.center, end.heading(bearing), obstacles)),
-  })
+  // The stops have to come first, since their best time decides which dead ends and hops are kept.
+  search.roll_round(stops, landmarks: edges + stops)
 
-  var search = Search {
-    problem: Problem { from: stops[0], to: stops[1], obstacles, motion, longest },
-    least_seconds: motion.route_seconds(rival),
-  }
-
-  var landmarks = edges + ends
-  for end in ends { search.roll(end, 1.0, bearings(end, landmarks)) }
-
-  corners =
-    stops.flat_map(stop => dead_ends(stop, edges)).filter(end => search.may_stop_at(end.center))
-  landmarks.extend(corners)
-  for stop in [from, to] {
-    hops = hops_to_edges(stop, cones, obstacles)
-    landmarks.append(hops.filter(hop => search.may_stop_at(hop.center)))
-  }
-
-  for circle in edges + corners {
-    samples = bearings(circle, landmarks)
-    search.roll(circle, 1.0, samples)
-    if circle.radius > 0.0 { search.roll(circle, -1.0, samples) }
-  }
+  dead_ends =
+    search.worth_stopping_at(dead_ends_of(problem.from, edges) + dead_ends_of(problem.to, edges))
+  hops = search.worth_stopping_at(
+    hops_to_edges(from, cones, problem.obstacles) + hops_to_edges(to, cones, problem.obstacles)
+  )
+  search.roll_round(edges + dead_ends, landmarks: edges + stops + dead_ends + hops)
 
   quickest_first = search.finalists.sorted_by(sketch => sketch.seconds)
   printable.route_from(quickest_first, from, to, cones, longest)
+}
+
+// No arc can graze a cone that's as wide as a hemisphere, so those are left out.
+fn nearest_edges(route: Route, cones: [Cone]) -> List<Circle> {
+  nearest_first =
+    cones.filter(cone => cone.half_angle < 90.0).sorted_by(cone => route.least_gap(cone))
+  nearest_first.first_items(most_circles).map(cone => Circle.around(cone))
+}
+
+fn problem_of(
+  stops: [Circle],
+  edges: [Circle],
+  cones: [Cone],
+  motion: Motion,
+  longest: F64,
+) -> Problem {
+  obstacles = cones.map(cone => Obstacle(cone))
+  (from, to) = (with_rays(stops[0], edges, obstacles), with_rays(stops[1], edges, obstacles))
+  Problem { from, to, obstacles, motion, longest }
+}
+
+// Casts rays all round a stop, including those that graze each edge.
+fn with_rays(stop: Circle, edges: [Circle], obstacles: [Obstacle]) -> Stop {
+  rays =
+    bearings(stop, edges).map(bearing => Ray.cast(stop.center, stop.heading(bearing), obstacles))
+  Stop { point: stop.center, rays }
 }
 
 // Returns evenly spread bearings, and those at which a tangent begins or ceases to pass a landmark.
@@ -81,12 +91,11 @@ fn bearings(circle: Circle, landmarks: [Circle]) -> List<F64> {
 }
 
 // Returns the ends of a stop's rays that graze an edge on the way.
-fn dead_ends(stop: Stop, edges: [Circle]) -> List<Circle> {
+fn dead_ends_of(stop: Stop, edges: [Circle]) -> List<Circle> {
   stop.rays.filter(ray => edges.any(edge => grazes(ray, edge))).map(end_of)
 }
 
-// Returns where a stop's rays end if they head straight for the nearest cones. A lane that meets an
-// edge at a shallow angle is only quick if it ends near one of these, which even bearings can miss.
+// Returns where a stop's rays end if they head straight for the nearest cones.
 fn hops_to_edges(stop: Direction, cones: [Cone], obstacles: [Obstacle]) -> List<Circle> {
   origin = stop.vector()
   nearest_first = cones.sorted_by(cone => cone.gap_to(stop))
@@ -95,8 +104,12 @@ fn hops_to_edges(stop: Direction, cones: [Cone], obstacles: [Obstacle]) -> List<
     .map(heading => end_of(Ray.cast(origin, heading, obstacles)))
 }
 
+// A ray's very end is on the edge of an obstacle, so rounding could put it inside, or beyond the
+// ray's reach. This many degrees is far more than that rounding, and far less than the standoff.
+const short_of_end = 1e-5
+
 fn end_of(ray: Ray) -> Circle {
-  Circle(rounded(ray.point(ray.reach - 1e-5), fine_places), 0.0)
+  Circle(rounded(ray.point(ray.reach - short_of_end), fine_places), 0.0)
 }
 
 fn grazes(ray: Ray, edge: Circle) -> Bool {
@@ -110,13 +123,25 @@ fn grazes(ray: Ray, edge: Circle) -> Bool {
 // The best sketch may not survive rounding, so those within this factor of it are kept too.
 const nearly = 1.001
 
-data Search { problem: Problem, least_seconds: F64, finalists: List<Sketch> = [] }
+data Search { problem: read Problem, least_seconds: F64, finalists: List<Sketch> = [] }
 
-// Whether a route with a waypoint here could beat the best so far.
-fn Search.may_stop_at(self, point: Vector) -> Bool {
+// Returns the points at which a waypoint could be part of a route that beats the best so far.
+fn Search.worth_stopping_at(self, points: [Circle]) -> List<Circle> {
   (motion, from, to) = (@problem.motion, @problem.from.point, @problem.to.point)
-  motion.seconds_for(angle_between(from, point)) + motion.seconds_for(angle_between(point, to))
-    < @least_seconds
+  points.filter(point => {
+    (there, onward) = (angle_between(from, point.center), angle_between(point.center, to))
+    motion.seconds_for(there) + motion.seconds_for(onward) < @least_seconds
+  })
+}
+
+// Rolls a lane round each circle, and makes sure to aim it at every landmark, in whatever order
+// those are given. Round a point, one way covers every lane.
+fn Search.roll_round(edit self, circles: [Circle], landmarks: [Circle]) {
+  for circle in circles {
+    samples = bearings(circle, landmarks)
+    @roll(circle, 1.0, samples)
+    if circle.radius > 0.0 { @roll(circle, -1.0, samples) }
+  }
 }
 
 // Tries the tangent at each bearing, and then closes in on those that beat their neighbors. `sense`
