@@ -6,6 +6,7 @@ import os
 import random
 import re
 import subprocess
+from collections import namedtuple
 from fractions import Fraction
 
 RATE = 0.5
@@ -233,71 +234,138 @@ def check_times(label, text, expected):
     assert all(abs(float(a) - b) < 0.0051 for a, b in zip(printed, expected, strict=True)), text
 
 
-def check(mission, time_limit=TIME_LIMIT):
-    """Returns the text of each turn."""
-    result = run(mission, time_limit)
-    assert result.returncode == 0, result.stderr
-    *turns, totals = result.stdout.split("\n\n")
+# A turn's text, the directions that its rows give, and what this script measures from those.
+Turn = namedtuple("Turn", "text rows directions points angle seconds")
+
+
+def read_turn(text, mission):
+    rows = ROW.findall(text)
+    directions = [at(float(ra), float(dec)) for _, ra, dec, _ in rows]
+    points = [vector(direction) for direction in directions]
+    return Turn(text, rows, directions, points, length(points), duration(directions, mission))
+
+
+def stops_of(mission):
+    return [{"name": "start", "direction": mission["start"]}, *mission["targets"]]
+
+
+def cones_of(mission, wider_by=0):
+    return [(vector(cone["axis"]), cone["half_angle"] + wider_by) for cone in mission["cones"]]
+
+
+def is_timed(mission):
+    return "settle_seconds" in mission
+
+
+def check_layout(turns, totals, mission):
+    """There's a turn for each target, and no line is missing or left over."""
     assert len(turns) == len(mission["targets"])
+    for turn in turns:
+        other_lines = len(turn.text.splitlines()) - len(turn.rows)
+        assert other_lines == (6 if is_timed(mission) else 5), turn.text
 
-    cones = [(vector(cone["axis"]), cone["half_angle"]) for cone in mission["cones"]]
-    old_cones = [(axis, half_angle + OLD_MARGIN) for axis, half_angle in cones]
+    assert len(totals.splitlines()) == (4 if is_timed(mission) else 3), totals
+
+
+def check_rows(turns, mission):
+    """Each turn leads from the stop before to its target, and names them."""
+    stops = stops_of(mission)
+    for number, (turn, start, end) in enumerate(zip(turns, stops, stops[1:]), 1):
+        assert turn.text.startswith(f"Turn {number}: {start['name']} to {end['name']}\n"), turn.text
+        assert turn.directions[0] == start["direction"], turn.text
+        assert turn.directions[-1] == end["direction"], turn.text
+        labels = [start["name"], *["(via)"] * (len(turn.rows) - 2), end["name"]]
+        assert [row[3] for row in turn.rows] == labels, turn.text
+
+
+def check_clearance(turns, mission):
+    cones = cones_of(mission)
+    for turn in turns:
+        assert is_clear(turn.points, cones), turn.text
+
+
+def check_marks(turns, mission):
+    """A turn is marked exactly if it enters the margin."""
     margin = mission.get("margin_degrees", 0)
-    wider_cones = [(axis, half_angle + margin - 1e-6) for axis, half_angle in cones if margin]
-    previous, turned, saved = {"name": "start", "direction": mission["start"]}, 0, 0
-    is_timed = "settle_seconds" in mission
-    now, turning, time_saved = Fraction(0), 0, 0
-    for number, (turn, target) in enumerate(zip(turns, mission["targets"]), 1):
-        assert turn.startswith(f"Turn {number}: {previous['name']} to {target['name']}\n"), turn
-        rows = ROW.findall(turn)
-        assert len(rows) == len(turn.splitlines()) - (6 if is_timed else 5), turn
-        directions = [{"ra": float(ra), "dec": float(dec)} for _, ra, dec, _ in rows]
-        assert (directions[0], directions[-1]) == (previous["direction"], target["direction"]), turn
-        labels = [previous["name"], *["(via)"] * (len(rows) - 2), target["name"]]
-        assert [row[3] for row in rows] == labels, turn
+    wider_cones = cones_of(mission, wider_by=margin - 1e-6) if margin else []
+    for turn in turns:
+        is_marked = bool(re.search(r"^Clearance: .*, inside the margin$", turn.text, re.MULTILINE))
+        assert is_marked != is_clear(turn.points, wider_cones), turn.text
 
-        points = [vector(direction) for direction in directions]
-        assert is_clear(points, cones), turn
-        is_marked = bool(re.search(r"^Clearance: .*, inside the margin$", turn, re.MULTILINE))
-        assert is_marked != is_clear(points, wider_cones), turn
-        assert abs(figure("New turn", turn) - length(points)) < 0.0051, turn
-        for i, row in enumerate(rows):
-            assert abs(float(row[0]) - now - duration(directions[:i + 1], mission)) < 0.0051, turn
 
-        seconds = duration(directions, mission)
-        check_times("New turn", turn, [seconds])
-        now, turning = now + Fraction(seconds), turning + seconds
-        if is_timed:
+def check_effort(label, text, degrees, seconds):
+    assert abs(figure(label, text) - degrees) < 0.0051, text
+    check_times(label, text, [seconds])
+
+
+def check_new_turns(turns, totals):
+    """The New lines give the angles and times of the printed routes."""
+    for turn in turns:
+        check_effort("New turn", turn.text, turn.angle, turn.seconds)
+
+    check_effort("New total", totals,
+                 sum(turn.angle for turn in turns), sum(turn.seconds for turn in turns))
+
+
+def check_timetable(turns, totals, mission):
+    """Follows the clock through every row and observation, in exact fractions."""
+    now = Fraction(0)
+    for turn, target in zip(turns, mission["targets"]):
+        for i, row in enumerate(turn.rows):
+            so_far = duration(turn.directions[:i + 1], mission)
+            assert abs(float(row[0]) - now - so_far) < 0.0051, turn.text
+
+        now += Fraction(turn.seconds)
+        if is_timed(mission):
             settled = now + Fraction(mission["settle_seconds"])
             begin = max(settled, Fraction(target.get("not_before", 0)))
             now = begin + Fraction(target["observe_seconds"])
-            check_times("Observe", turn, [begin, now])
+            check_times("Observe", turn.text, [begin, now])
 
-        old_ways = [[points[0], points[-1]], [points[0], vector(mission["safe"]), points[-1]]]
-        old = next((way for way in old_ways if is_clear(way, old_cones)), None)
-        if old is None:
-            assert "Old turn:  blocked" in turn, turn
-        else:
-            assert length(points) <= length(old) + 1e-9, turn
-            assert abs(figure("Old turn", turn) - length(old)) < 0.0051, turn
-            saved += length(old) - length(points)
-
-            via = [mission["safe"]] * (len(old) - 2)
-            old_seconds = duration([directions[0], *via, directions[-1]], mission)
-            assert seconds <= old_seconds + 1e-9, turn
-            check_times("Old turn", turn, [old_seconds])
-            time_saved += old_seconds - seconds
-
-        previous, turned = target, turned + length(points)
-
-    assert abs(figure("New total", totals) - turned) < 0.0051, totals
-    assert abs(figure("Saved", totals) - saved) < 0.0051, totals
-    check_times("New total", totals, [turning])
-    check_times("Saved", totals, [time_saved])
-    assert len(totals.splitlines()) == (4 if is_timed else 3), totals
-    if is_timed:
+    if is_timed(mission):
         check_times("Finished", totals, [now])
 
+
+def old_route(turn, safe, cones):
+    """Returns the directions of the old module's turn, or None if it's blocked."""
+    start, end = turn.directions[0], turn.directions[-1]
+    ways = [[start, end], [start, safe, end]]
+    return next((way for way in ways if is_clear([vector(stop) for stop in way], cones)), None)
+
+
+def check_old_turns(turns, totals, mission):
+    """No turn loses to the old module's, and the saving is the sum of the differences."""
+    cones = cones_of(mission, wider_by=OLD_MARGIN)
+    degrees_saved, seconds_saved = 0, 0
+    for turn in turns:
+        route = old_route(turn, mission["safe"], cones)
+        if route is None:
+            assert "Old turn:  blocked" in turn.text, turn.text
+            continue
+
+        degrees, seconds = length([vector(stop) for stop in route]), duration(route, mission)
+        assert turn.angle <= degrees + 1e-9 and turn.seconds <= seconds + 1e-9, turn.text
+        check_effort("Old turn", turn.text, degrees, seconds)
+        degrees_saved += degrees - turn.angle
+        seconds_saved += seconds - turn.seconds
+
+    check_effort("Saved", totals, degrees_saved, seconds_saved)
+
+
+def check(mission, time_limit=TIME_LIMIT):
+    """Plans a mission, checks all that's printed, and returns the turns."""
+    result = run(mission, time_limit)
+    assert result.returncode == 0, result.stderr
+    *texts, totals = result.stdout.split("\n\n")
+    turns = [read_turn(text, mission) for text in texts]
+
+    check_layout(turns, totals, mission)
+    check_rows(turns, mission)
+    check_clearance(turns, mission)
+    check_marks(turns, mission)
+    check_new_turns(turns, totals)
+    check_timetable(turns, totals, mission)
+    check_old_turns(turns, totals, mission)
     return turns
 
 
@@ -306,9 +374,9 @@ def check_refusal(mission):
     for cone in mission["cones"]:
         cone["half_angle"] += 30
 
-    stops = [{"name": "start", "direction": mission["start"]}, *mission["targets"]]
     reasons = [f"{stop['name']} is inside the {cone['name']} cone"
-               for stop in stops for cone in mission["cones"] if gap(stop["direction"], cone) <= 0]
+               for stop in stops_of(mission) for cone in mission["cones"]
+               if gap(stop["direction"], cone) <= 0]
     result = run(mission)
     assert (result.returncode, result.stdout) == (1, "")
     assert result.stderr == f"sunturn: refused: {'; '.join(reasons)}\n"
@@ -368,39 +436,98 @@ def check_maze(seed, margin, time_limit):
     axes = [vector(cone["axis"]) for cone in mission["cones"]]
     chord = 2 * math.sin(math.radians(1 + margin + THINNEST_GAP / 2))
     touching = {axis: [near for near in axes if 0 < math.dist(axis, near) < chord] for axis in axes}
-    stops = [mission["start"], *(target["direction"] for target in mission["targets"])]
+    stops = [stop["direction"] for stop in stops_of(mission)]
     for turn, a, b in zip(turns, stops, stops[1:]):
-        if turn.endswith("inside the margin") and ", direct\n" not in turn:
-            assert is_walled_off(vector(a), vector(b), touching), turn
+        if turn.text.endswith("inside the margin") and ", direct\n" not in turn.text:
+            assert is_walled_off(vector(a), vector(b), touching), turn.text
 
 
-check(random_mission(cone_count=5, widest=50, target_count=1000))
-check(random_mission(cone_count=100, widest=8, target_count=20))
-check(awkward_mission())
-check(awkward_mission((0, 90, 1e-6)))
-check(awkward_mission((0, 0, 89.5)))
-check(awkward_mission((30, -85, 170)))
-check(awkward_mission((0, 45, 44.999999), (200, -30, 59.9995)))  # The poles are at their edges.
-check(awkward_mission((288.4, -22.4, 45), (250, -26, 15), (200, -35, 68)))
-check(awkward_mission((100, 20, 45), (90, -70, 110)))
-check(timed(random_mission(cone_count=5, widest=50, target_count=300), None))
-check(timed(random_mission(cone_count=100, widest=8, target_count=20), 0.01))
-check(timed(awkward_mission(), 1e-6))
-check(timed(awkward_mission((0, 90, 1e-6)), 0.01))
-check(timed(awkward_mission((288.4, -22.4, 45), (250, -26, 15), (200, -35, 68)), 0.001))
-check(timed(awkward_mission((100, 20, 45), (90, -70, 110)), 1))
-check(timed(detour_mission(10_000), 0.01), time_limit=20)
-check(with_margin(random_mission(cone_count=5, widest=50, target_count=1000), 10))
-check(with_margin(timed(random_mission(cone_count=100, widest=8, target_count=20), 0.01), 1))
-check(with_margin(awkward_mission((30, -85, 170)), 10))
-check(with_margin(awkward_mission((100, 20, 45), (90, -70, 110)), 0.01))
-check(with_margin(awkward_mission((288.4, -22.4, 45), (200, -35, 68)), 2, narrowed_by=2))
-check(with_margin(timed(awkward_mission((100, 20, 45), (90, -70, 110)), 1), 5, narrowed_by=5))
-check(with_margin(timed(detour_mission(1000), 0.01), 1))
-check_refusal(random_mission(cone_count=5, widest=50, target_count=10_000))
-check_no_route(starry_mission(belt(at(0, 90), 6), at(0, 50), at(0, -60), seed=2))
-for seed in range(2):
-    check_among_stars(seed)
-for seed in (0, 1, 10):  # Of the first 60 mazes, 10 is the slowest.
-    check_maze(seed, margin=2, time_limit=10)
-    check_maze(seed, margin=3, time_limit=30)
+# Cones for awkward missions, each as its right ascension, declination and half-angle.
+SUN, MOON, EARTH = (288.4, -22.4, 45), (250, -26, 15), (200, -35, 68)
+SPECK_AT_THE_POLE = (0, 90, 1e-6)
+NEARLY_A_HEMISPHERE = (0, 0, 89.5)
+NEARLY_THE_WHOLE_SKY = (30, -85, 170)
+EDGES_AT_THE_POLES = (0, 45, 44.999999), (200, -30, 59.9995)
+CURVED_NOTCHES = (100, 20, 45), (90, -70, 110)  # The second is wider than a hemisphere.
+
+
+def test_many_targets_among_wide_cones():
+    check(random_mission(cone_count=5, widest=50, target_count=1000))
+    check(timed(random_mission(cone_count=5, widest=50, target_count=300), acceleration=None))
+    check(with_margin(random_mission(cone_count=5, widest=50, target_count=1000), 10))
+
+
+def test_many_small_cones():
+    def crowded():
+        return random_mission(cone_count=100, widest=8, target_count=20)
+
+    check(crowded())
+    check(timed(crowded(), acceleration=0.01))
+    check(with_margin(timed(crowded(), acceleration=0.01), 1))
+
+
+def test_poles_and_opposite_stops_in_an_empty_sky():
+    check(awkward_mission())
+    check(timed(awkward_mission(), acceleration=1e-6))
+
+
+def test_stops_beside_a_tiny_cone():
+    check(awkward_mission(SPECK_AT_THE_POLE))
+    check(timed(awkward_mission(SPECK_AT_THE_POLE), acceleration=0.01))
+
+
+def test_stops_along_an_edge_that_is_nearly_straight():
+    check(awkward_mission(NEARLY_A_HEMISPHERE))
+
+
+def test_a_small_patch_of_open_sky():
+    check(awkward_mission(NEARLY_THE_WHOLE_SKY))
+    check(with_margin(awkward_mission(NEARLY_THE_WHOLE_SKY), 10))  # This covers all of it.
+
+
+def test_poles_that_all_but_touch_a_cone():
+    check(awkward_mission(*EDGES_AT_THE_POLES))
+
+
+def test_notches_between_overlapping_cones():
+    check(awkward_mission(SUN, MOON, EARTH))
+    check(timed(awkward_mission(SUN, MOON, EARTH), acceleration=0.001))
+
+
+def test_notches_that_curve():
+    check(awkward_mission(*CURVED_NOTCHES))
+    check(timed(awkward_mission(*CURVED_NOTCHES), acceleration=1))
+    check(with_margin(awkward_mission(*CURVED_NOTCHES), 0.01))
+
+
+def test_stops_at_the_edges_and_notches_of_the_margin():
+    check(with_margin(awkward_mission(SUN, EARTH), 2, narrowed_by=2))
+    check(with_margin(timed(awkward_mission(*CURVED_NOTCHES), acceleration=1), 5, narrowed_by=5))
+
+
+def test_every_turn_is_a_detour():
+    check(timed(detour_mission(10_000), acceleration=0.01), time_limit=20)
+    check(with_margin(timed(detour_mission(1000), acceleration=0.01), 1))
+
+
+def test_thousands_of_stops_inside_cones_are_all_named():
+    check_refusal(random_mission(cone_count=5, widest=50, target_count=10_000))
+
+
+def test_a_wall_among_stars_is_refused_in_time():
+    check_no_route(starry_mission(belt(at(0, 90), 6), at(0, 50), at(0, -60), seed=2))
+
+
+def test_long_turns_among_stars_come_in_time():
+    for seed in range(2):
+        check_among_stars(seed)
+
+
+def test_mazes_come_in_time_and_keep_their_margin():
+    for seed in (0, 1, 10):  # Of the first 60 mazes, 10 is the slowest.
+        check_maze(seed, margin=2, time_limit=10)
+        check_maze(seed, margin=3, time_limit=30)
+
+
+for test in [function for name, function in globals().items() if name.startswith("test_")]:
+    test()
