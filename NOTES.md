@@ -38,14 +38,15 @@ Rules 9 and 10 allow for what README.md lists under "Limits of the search".
 - The camera doesn't have to thread a gap or a notch that's only thousandths of a degree wide,
   whether it lies between the cones or between their margins. Following such a notch would take
   dozens of waypoints with more than four decimal places, as near as 0.0000001 degrees to an edge.
-- Waypoints have four decimal places. With an acceleration, one gets up to ten if four can't keep its
-  route allowed, as when an arc of nearly 180 degrees is aimed through a narrow gap.
-- If the usual waypoints only just lose to the old turn, a rerouted turn follows the wider cones more
-  closely, and may have up to eight times as many.
+- Waypoints have four decimal places. With an acceleration, one gets up to ten if four can't keep
+  its route allowed, as when an arc of nearly 180 degrees is aimed through a narrow gap.
+- If the usual waypoints only just lose to the old turn, a rerouted turn follows the wider cones
+  more closely, and may have up to eight times as many.
 - A stop that's right on the margin, or within its 0.000001 degrees, doesn't prevent rerouting.
 
 ### What's printed
-- The start, the targets and the safe direction are printed with all their digits, and never rounded.
+- The start, the targets and the safe direction are printed with all their digits, and never
+  rounded.
 - The old total and the saving leave out the turns that the old module can't make.
 - Times are rounded only for printing, so two printed times may be 0.01 s closer than the true ones.
 - The mark goes by the true clearance, so with a margin of 2, a line may say 2.0000 and be marked.
